@@ -1,0 +1,17 @@
+# Notes
+
+## Open questions
+SPEC.md is a short brief, so these were decided without the forester.
+
+1. **What is the cutting grid?** Here, every log begins a whole number of grid steps from the butt. It ends where its length says, so a coarse grid leaves thin discs of waste between logs. A grid of 1 cm leaves none that it needn't.
+2. **How is bend measured?** Here, it's a stretch of the trunk with a bend in millimeters per meter, and a log that holds any of that stretch has all of that bend. A cut through a crook doesn't straighten the halves. That errs on the buyer's side.
+3. **How is a log paid?** Here, by the cubic meter, from its sold length and the diameter at the middle of that length, rounded down to whole centimeters (Huber's formula). Diameters are given under bark.
+4. **Do tree species matter?** The brief names none. The planning program says which price lists apply to each trunk, and can use that for species as well as contracts.
+
+## Rules that must always hold
+1. Logs, saw cuts and waste add up exactly to the trunk's length in centimeters, and no wood is counted twice.
+2. Every log meets its buyer's limits along its whole length.
+3. No other plan on the same cutting grid is worth more.
+4. The total is what the buyers' price lists say that they pay for those logs.
+5. No log goes to a mill that isn't buying.
+6. A mistake in a price list or a measurement is reported with its place. It never gives a plan, and never brings the planning program down.
