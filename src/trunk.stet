@@ -1,0 +1,69 @@
+// A felled trunk, as it was measured in the forest. Its numbers have no ranges in their types, so
+// that a slip of the tape is a failure that C can report, and doesn't stop the call.
+
+import ./units { max_diameter_mm, max_length_cm }
+
+// Positions are in centimeters from the butt, which is the end that stood on the stump.
+pub data Trunk {
+  length_cm: Int,
+  // These go in order, from one at the butt to one at the tip.
+  diameters: List<Diameter>,
+  // These may be in any order, and may overlap.
+  defects: List<Defect>,
+}
+
+// A diameter under bark. Between two of them, the trunk tapers evenly.
+pub data Diameter { at_cm: Int, mm: Int }
+
+// A defect in the wood between two positions. The size of a knot is its diameter in millimeters,
+// that of rot is a percentage of the trunk's diameter, and that of bend is in millimeters per
+// meter.
+pub data Defect { kind: DefectKind, from_cm: Int, to_cm: Int, size: Int }
+
+pub table DefectKind | max_size: Int {
+  knot               | max_diameter_mm
+  rot                | 100
+  bend               | 1000
+}
+
+// A case that holds a number gives the index of the diameter or the defect that's wrong.
+pub type BadTrunk =
+  | length_out_of_range
+  | butt_not_measured
+  | tip_not_measured
+  | diameter_out_of_order(Size)
+  | diameter_out_of_range(Size)
+  | defect_misplaced(Size)
+  | defect_out_of_range(Size)
+
+BadTrunk is Shown {
+  fn text(self) -> Text {
+    match self {
+      :length_out_of_range => "the trunk's length must be from 1 to {max_length_cm} cm"
+      :butt_not_measured => "the first diameter must be at the butt, at 0 cm"
+      :tip_not_measured => "the last diameter must be at the tip, at the trunk's length"
+      :diameter_out_of_order(i) => "diameter {i + 1} must be further up than the one before it"
+      :diameter_out_of_range(i) => "diameter {i + 1} must be from 0 to {max_diameter_mm} mm"
+      :defect_misplaced(i) => "defect {i + 1} must cover at least 1 cm, and lie within the trunk"
+      :defect_out_of_range(i) => "defect {i + 1} has an impossible size"
+    }
+  }
+}
+
+// Fails at the first measurement that can't be right.
+pub fn Trunk.check(self) fails BadTrunk {
+  if not 1 <= @length_cm <= max_length_cm { fail :length_out_of_range }
+  if @diameters.first()?.at_cm != 0 { fail :butt_not_measured }
+
+  for i, diameter in @diameters {
+    if i > 0 and diameter.at_cm <= @diameters[i - 1].at_cm { fail :diameter_out_of_order(i) }
+    if not 0 <= diameter.mm <= max_diameter_mm { fail :diameter_out_of_range(i) }
+  }
+
+  if @diameters.last()?.at_cm != @length_cm { fail :tip_not_measured }
+
+  for i, defect in @defects {
+    if not 0 <= defect.from_cm < defect.to_cm <= @length_cm { fail :defect_misplaced(i) }
+    if not 0 <= defect.size <= defect.kind.max_size { fail :defect_out_of_range(i) }
+  }
+}

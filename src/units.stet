@@ -1,0 +1,11 @@
+// The ranges of measurements. Each is beyond any real tree, and together they keep every sum in
+// the library from overflowing.
+
+pub const max_length_cm = 20_000
+pub const max_diameter_cm = 2_000
+pub const max_diameter_mm = 10 * max_diameter_cm
+
+// A length along a trunk, or a distance from its butt.
+pub type LengthCm = Int where 0 <= it <= max_length_cm
+pub type DiameterMm = Int where 0 <= it <= max_diameter_mm
+pub type DiameterCm = Int where 0 <= it <= max_diameter_cm
