@@ -1,0 +1,29 @@
+import ./samples { cone, defect, measured }
+
+test "the trunk tapers evenly between its diameters, and may swell" {
+  profile = Profile.of(measured(6, [(0, 400), (4, 360), (6, 380)]))
+  expect profile.diameters_mm == [400, 390, 380, 370, 360, 370, 380]
+}
+
+test "a diameter between two measurements is rounded down" {
+  expect Profile.of(cone(3, 102, 100)).diameters_mm == [102, 101, 100, 100]
+  expect Profile.of(cone(3, 100, 102)).diameters_mm == [100, 100, 101, 102]
+}
+
+test "each centimeter has the worst defect of each kind that covers it" {
+  defects = [
+    defect(:knot, 2, 3, 60),
+    defect(:rot, 0, 2, 15),
+    defect(:knot, 1, 4, 20),
+    defect(:bend, 4, 5, 8),
+  ]
+
+  flaws = Profile.of(cone(5, 300, 300, defects)).flaws
+  expect flaws.map(here => here.knot_mm) == [0, 20, 60, 20, 0]
+  expect flaws.map(here => here.rot_percent) == [15, 15, 0, 0, 0]
+  expect flaws.map(here => here.bend_mm_per_m) == [0, 0, 0, 0, 8]
+}
+
+test "a badly measured trunk has no profile" {
+  expect Profile.of(measured(900, [(0, 400)])) fails :tip_not_measured
+}
