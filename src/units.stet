@@ -9,3 +9,12 @@ pub const max_diameter_mm = 10 * max_diameter_cm
 pub type LengthCm = Int where 0 <= it <= max_length_cm
 pub type DiameterMm = Int where 0 <= it <= max_diameter_mm
 pub type DiameterCm = Int where 0 <= it <= max_diameter_cm
+
+// A price for a cubic meter, of up to a million euros.
+pub const max_price_cents = 100_000_000
+pub type PriceCents = Int where 0 <= it <= max_price_cents
+
+// These have room for the largest log at the highest price.
+pub type Liters = Int where 0 <= it <= 100_000_000
+pub const max_log_cents = 10_000_000_000_000
+pub type LogCents = Int where 0 <= it <= max_log_cents

@@ -1,0 +1,19 @@
+// Works out a log's volume and value as the timber trade does, in whole numbers, so that every
+// machine gets the same cents.
+
+import ./units { DiameterCm, LengthCm, Liters, LogCents, PriceCents }
+
+// This fraction is within 1e-14 of pi.
+const pi_numerator = 5_419_351
+const pi_denominator = 1_725_033
+
+// Huber's formula: a log counts as a cylinder that's as thick as its middle. A half is rounded up.
+pub fn volume(middle_cm: DiameterCm, length_cm: LengthCm) -> Liters {
+  divisor = 4 * pi_denominator * 1000
+  (middle_cm * middle_cm * length_cm * pi_numerator + divisor / 2) / divisor
+}
+
+// Returns what a volume costs at a price for a cubic meter. Half a cent is rounded up.
+pub fn value(liters: Liters, price_cents: PriceCents) -> LogCents {
+  (liters * price_cents + 500) / 1000
+}
