@@ -1,5 +1,7 @@
 // Builds the values that several modules' tests need.
 
+import ./grade { Grade, Limits, Price, Row }
+import ./profile { Flaws }
 import ./trunk { Defect, DefectKind, Diameter, Trunk }
 
 // Returns a trunk that tapers evenly.
@@ -18,4 +20,25 @@ pub fn measured(length_cm: Int, diameters: [(Int, Int)]) -> Trunk {
 
 pub fn defect(kind: DefectKind, from_cm: Int, to_cm: Int, size: Int) -> Defect {
   Defect { kind, from_cm, to_cm, size }
+}
+
+// These take a small defect of each kind, in a log that's from 10 to 60 cm thick.
+pub const usual_limits = Limits {
+  thinnest_mm: 100,
+  thickest_mm: 600,
+  flaws: Flaws { knot_mm: 40, rot_percent: 10, bend_mm_per_m: 15 },
+}
+
+// Returns a grade with the usual limits, from pairs of a length and its price for any thickness.
+pub fn flat_grade(mill: Size, rows: [(Int, Int)]) -> Grade {
+  Grade {
+    mill,
+    name: "B",
+    limits: usual_limits,
+    allowance_cm: 0,
+    rows: rows.map(((length_cm, cents)) => Row {
+      length_cm,
+      prices: [Price { thinnest_cm: 0, thickest_cm: 2000, cents }],
+    }),
+  }
 }
