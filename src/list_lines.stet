@@ -1,0 +1,73 @@
+// Splits a price list into lines that each begin with a keyword, and says what can be wrong with
+// one.
+
+pub table Keyword | example: Str {
+  mill            | "mill Sägewerk Huber"
+  grade           | "grade Fichte B"
+  thinnest        | "thinnest 14 cm"
+  thickest        | "thickest 60 cm"
+  knots           | "knots 40 mm"
+  rot             | "rot 10 %"
+  bend            | "bend 15 mm/m"
+  allowance       | "allowance 10 cm"
+  middle          | "middle 15-19 20-29 30+"
+  length          | "length 400 cm 78.50 92.00 -"
+}
+
+pub type Mistake =
+  | not_utf8
+  | unknown_keyword
+  | missing(Keyword)
+  | repeated(Keyword)
+  | malformed(Keyword)
+  | out_of_range(Keyword)
+  | limits_crossed
+  | columns_out_of_order
+  | wrong_price_count
+  | bad_price
+
+// The first line is number 1.
+pub data BadPriceList { line: Int, mistake: Mistake }
+
+BadPriceList is Shown {
+  fn text(self) -> Text {
+    advice: Text = match @mistake {
+      :not_utf8 => "the text must be saved as UTF-8"
+      :unknown_keyword => "a line must begin with one of {Keyword.all.map(k => k.name).join(", ")}"
+      :missing(keyword) => "a line such as `{keyword.example}` is missing"
+      :repeated(keyword) => "this repeats an earlier `{keyword.name}` line"
+      :malformed(keyword) => "write this like `{keyword.example}`"
+      :out_of_range(keyword) => "this `{keyword.name}` line has an impossible number"
+      :limits_crossed => "`thickest` is less than `thinnest`"
+      :columns_out_of_order => "the columns must go from thin to thick, without overlapping"
+      :wrong_price_count => "there must be one price or `-` for each column of `middle`"
+      :bad_price => "a price must be from 0.01 to 1000000 euros, written like 92 or 92.50 or 92,50"
+    }
+
+    "line {@line}: {advice}"
+  }
+}
+
+pub data Line { number: Int, keyword: Keyword, rest: Text }
+
+pub fn Line.failure(self, mistake: Mistake) -> BadPriceList {
+  BadPriceList { line: @number, mistake }
+}
+
+// Leaves out blank lines and comments. It takes bytes, so that a list in an older encoding gets a
+// message with a line number.
+pub fn read_lines(bytes: [u8]) -> List<Line> fails BadPriceList {
+  var lines = List<Line>()
+  for index, raw in (bytes.strip_prefix("\u{feff}") else bytes).split('\n').list() {
+    number = index + 1
+    text = raw.trim().utf8() else fail BadPriceList { line: number, mistake: :not_utf8 }
+    word = text.words().first() else continue
+    if word.starts_with("#") { continue }
+
+    keyword = Keyword.from_name(word)
+      else fail BadPriceList { line: number, mistake: :unknown_keyword }
+    lines.push(Line { number, keyword, rest: text.trim_prefix(word).trim() })
+  }
+
+  lines
+}
