@@ -1,0 +1,169 @@
+// Compiles the text of one mill's price list into its grades. README.md describes the format.
+
+import ./grade { Grade, Limits, Price, Row }
+import ./list_lines { BadPriceList, Keyword, Line, read_lines }
+import ./profile { Flaws }
+import ./trunk { DefectKind }
+import ./units { DiameterCm, LengthCm, PriceCents, max_diameter_cm, max_length_cm }
+
+pub data PriceList { mill_name: Text, grades: List<Grade> }
+
+// Its grades are marked as belonging to the mill with this number.
+pub fn compile(text: [u8], mill: Size) -> PriceList fails BadPriceList {
+  lines = read_lines(text)
+  title = lines.first() else fail BadPriceList { line: 1, mistake: :missing(:mill) }
+  if title.keyword != :mill { fail title.failure(:missing(:mill)) }
+  mill_name = read_name(title)
+
+  var sections = List<Section>()
+  for line in lines[1..] {
+    if line.keyword == :mill { fail line.failure(:repeated(:mill)) }
+    if line.keyword == :grade {
+      sections.push(Section { heading: line, lines: [] })
+    } else {
+      if sections.is_empty() { fail line.failure(:missing(:grade)) }
+      sections[sections.size - 1].lines.push(line)
+    }
+  }
+
+  if sections.is_empty() { fail title.failure(:missing(:grade)) }
+  PriceList { mill_name, grades: sections.map(section => read_grade(section, mill)) }
+}
+
+// A `grade` line, and the lines from there to the next one.
+type Section { heading: Line, lines: List<Line> }
+
+// No line has a default, so that a limit that was forgotten doesn't let any wood through.
+fn Section.only(self, keyword: Keyword) -> Line fails BadPriceList {
+  match @lines.filter(line => line.keyword == keyword) {
+    [] => fail @heading.failure(:missing(keyword))
+    [line] => line
+    [_, second, ..] => fail second.failure(:repeated(keyword))
+  }
+}
+
+fn read_grade(section: Section, mill: Size) -> Grade fails BadPriceList {
+  Grade {
+    mill,
+    name: read_name(section.heading),
+    limits: read_limits(section),
+    allowance_cm: read_amount(section.only(:allowance), "cm", max_length_cm),
+    rows: read_rows(section),
+  }
+}
+
+fn read_name(line: Line) -> Text fails BadPriceList {
+  if line.rest.is_empty() { fail line.failure(:malformed(line.keyword)) }
+  line.rest
+}
+
+fn read_limits(section: Section) -> Limits fails BadPriceList {
+  thinnest_cm = read_amount(section.only(:thinnest), "cm", max_diameter_cm)
+  thickest_cm = read_upper_limit(section.only(:thickest), "cm", max_diameter_cm)
+  if thickest_cm < thinnest_cm { fail section.only(:thickest).failure(:limits_crossed) }
+
+  Limits {
+    thinnest_mm: 10 * thinnest_cm,
+    thickest_mm: 10 * thickest_cm,
+    flaws: Flaws {
+      knot_mm: read_upper_limit(section.only(:knots), "mm", DefectKind.knot.max_size),
+      rot_percent: read_upper_limit(section.only(:rot), "%", DefectKind.rot.max_size),
+      bend_mm_per_m: read_upper_limit(section.only(:bend), "mm/m", DefectKind.bend.max_size),
+    },
+  }
+}
+
+fn read_upper_limit(line: Line, unit: Str, largest: Int) -> Int fails BadPriceList {
+  if line.rest == "any" { largest } else { read_amount(line, unit, largest) }
+}
+
+// The unit has to be written, since a list mixes centimeters with millimeters.
+fn read_amount(line: Line, unit: Str, largest: Int) -> Int fails BadPriceList {
+  digits = line.rest.strip_suffix(unit) else fail line.failure(:malformed(line.keyword))
+  read_number(line, digits, largest)
+}
+
+fn read_number(line: Line, digits: Str, largest: Int) -> Int fails BadPriceList {
+  number = digits.trim().bytes.parse_size_clamped() else fail line.failure(:malformed(line.keyword))
+  if number > largest { fail line.failure(:out_of_range(line.keyword)) }
+  number
+}
+
+fn read_rows(section: Section) -> List<Row> fails BadPriceList {
+  columns = read_columns(section.only(:middle))
+  var rows = List<Row>()
+  for line in section.lines {
+    if line.keyword != :length { continue }
+    row = read_row(line, columns)
+    if rows.any(earlier => earlier.length_cm == row.length_cm) {
+      fail line.failure(:repeated(:length))
+    }
+
+    rows.push(row)
+  }
+
+  if rows.is_empty() { fail section.heading.failure(:missing(:length)) }
+  rows
+}
+
+type Column { thinnest_cm: DiameterCm, thickest_cm: DiameterCm }
+
+fn read_columns(line: Line) -> List<Column> fails BadPriceList {
+  var columns = List<Column>()
+  for word in line.rest.words() {
+    column = read_column(line, word)
+    overlaps = columns.last() is some(before) and column.thinnest_cm <= before.thickest_cm
+    if overlaps or column.thickest_cm < column.thinnest_cm {
+      fail line.failure(:columns_out_of_order)
+    }
+
+    columns.push(column)
+  }
+
+  if columns.is_empty() { fail line.failure(:malformed(:middle)) }
+  columns
+}
+
+// Reads "20-24" or "30+".
+fn read_column(line: Line, word: Str) -> Column fails BadPriceList {
+  if word.strip_suffix("+") is some(digits) {
+    return Column {
+      thinnest_cm: read_number(line, digits, max_diameter_cm),
+      thickest_cm: max_diameter_cm,
+    }
+  }
+
+  (thinnest, some(thickest)) = word.cut('-') else fail line.failure(:malformed(:middle))
+  Column {
+    thinnest_cm: read_number(line, thinnest, max_diameter_cm),
+    thickest_cm: read_number(line, thickest, max_diameter_cm),
+  }
+}
+
+fn read_row(line: Line, columns: [Column]) -> Row fails BadPriceList {
+  (digits, some(rest)) = line.rest.cut_text("cm") else fail line.failure(:malformed(:length))
+  length_cm: LengthCm = read_number(line, digits, max_length_cm)
+  if length_cm == 0 { fail line.failure(:out_of_range(:length)) }
+
+  cells = rest.words().list()
+  if cells.size != columns.size { fail line.failure(:wrong_price_count) }
+
+  var prices = List<Price>()
+  for i, column in columns {
+    if cells[i] == "-" { continue }
+    cents = parse_price(cells[i]) else fail line.failure(:bad_price)
+    prices.push(Price { thinnest_cm: column.thinnest_cm, thickest_cm: column.thickest_cm, cents })
+  }
+
+  Row { length_cm, prices }
+}
+
+// It takes at most two decimals, so that "1.200" for a veneer log isn't read as 1.20 euros.
+fn parse_price(cell: Str) -> PriceCents? {
+  (euros, decimals) = cell.cut(if cell.has(',') { ',' } else { '.' })
+  digits = decimals else "00"
+  if not 1 <= digits.size <= 2 or euros.is_empty() { return none }
+
+  cents = try "{euros}{digits.pad_end(2, '0')}".bytes.parse_digits(10)
+  if cents == 0 { none } else { PriceCents.of(cents) }
+}
