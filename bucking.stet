@@ -1,1 +1,77 @@
 // Chooses the most valuable way to cut a felled trunk into logs, which foresters call bucking.
+
+import ./src/grade { Grade, Log }
+import ./src/layout { Piece, pieces_around }
+import ./src/list_lines { BadPriceList }
+import ./src/price_list
+import ./src/profile { Profile }
+import ./src/search { Spacing, best_logs }
+import ./src/trunk { BadTrunk, Trunk }
+import ./src/units { max_length_cm }
+
+// The mills' compiled price lists. Mills and grades are each numbered from 0, in the order in
+// which they were added.
+pub type Market { mill_names: List<Text>, grades: List<Grade> }
+
+// Logs begin at multiples of `grid_cm` from the butt. A cut turns `kerf_cm` of wood into sawdust.
+pub data Saw { grid_cm: Int, kerf_cm: Int }
+
+pub data Plan {
+  // The logs to sell, in order from the butt.
+  logs: List<Log>,
+  // The whole trunk in order from the butt: those logs, the saw cuts and the waste.
+  pieces: List<Piece>,
+  value_cents: Int,
+}
+
+// Why there's no plan. `unknown_buyer` holds an index into the list of buyers.
+pub type Refusal = bad_trunk(BadTrunk) | grid_out_of_range | kerf_out_of_range | unknown_buyer(Size)
+
+export fn Market.new() -> Market { Market { mill_names: [], grades: [] } }
+
+// Compiles one mill's price list from UTF-8 text, and returns that mill's number.
+export fn Market.add_price_list(edit self, text: [u8]) -> Size fails BadPriceList {
+  mill = @mill_names.size
+  list = price_list.compile(text, mill)
+  @mill_names.push(list.mill_name)
+  @grades.extend(list.grades)
+  mill
+}
+
+// The name is borrowed until the market is changed or freed.
+export fn Market.mill_name(self, mill: Int) -> Str? { try @mill_names.get(mill) }
+
+// The name is borrowed until the market is changed or freed.
+export fn Market.grade_name(self, grade: Int) -> Str? { (try @grades.get(grade)).name }
+
+// Returns the most valuable way to cut a trunk for `buyers`, which are the numbers of the mills
+// that may have its logs.
+export fn Market.best_plan(self, trunk: Trunk, saw: Saw, buyers: [Int]) -> Plan fails Refusal {
+  if not 1 <= saw.grid_cm <= max_length_cm { fail :grid_out_of_range }
+  if not 0 <= saw.kerf_cm <= max_length_cm { fail :kerf_out_of_range }
+  if buyers.find_where(mill => not 0 <= mill < @mill_names.size) is some(index) {
+    fail :unknown_buyer(index)
+  }
+
+  profile = Profile.of(trunk) catch bad { fail :bad_trunk(bad) }
+  spacing = Spacing { grid_cm: saw.grid_cm, kerf_cm: saw.kerf_cm }
+  logs = best_logs(@grades, buyers, profile, spacing)
+  Plan {
+    logs,
+    pieces: pieces_around(logs, profile.length_cm, spacing.kerf_cm),
+    value_cents: logs.sum(log => log.value_cents),
+  }
+}
+
+// Says what's wrong with a price list, and at which line.
+export fn explain_price_list(bad: BadPriceList) -> Text { "{bad}" }
+
+// Says why there's no plan. It counts diameters, defects and buyers from 1.
+export fn explain_refusal(refusal: Refusal) -> Text {
+  match refusal {
+    :bad_trunk(bad) => "{bad}"
+    :grid_out_of_range => "the grid must be from 1 to {max_length_cm} cm"
+    :kerf_out_of_range => "the saw's kerf must be from 0 to {max_length_cm} cm"
+    :unknown_buyer(i) => "buyer {i + 1} isn't the number of a mill"
+  }
+}

@@ -1,0 +1,80 @@
+import ./src/samples { cone, defect }
+
+const huber = """
+  mill Sägewerk Huber
+  grade B
+    thinnest 20 cm
+    thickest 60 cm
+    knots 40 mm
+    rot 0 %
+    bend 10 mm/m
+    allowance 10 cm
+    middle        20-29 30+
+    length 500 cm 90    100
+  """
+
+const moser = """
+  mill Paletten Moser
+  grade D
+    thinnest 10 cm
+    thickest any
+    knots any
+    rot 20 %
+    bend any
+    allowance 0 cm
+    middle        10+
+    length 240 cm 50
+  """
+
+const saw = Saw { grid_cm: 1, kerf_cm: 1 }
+
+fn two_mills() -> Market {
+  var market = Market.new()
+  expect market.add_price_list(huber) == 0
+  expect market.add_price_list(moser) == 1
+  market
+}
+
+test "the rotten butt goes for pallets, and the sound wood to the sawmill" {
+  market = two_mills()
+  plan = market.best_plan(cone(800, 400, 400, [defect(:rot, 0, 200, 15)]), saw, [0, 1])
+  expect plan.logs.map(log => market.mill_name(log.mill) else "")
+    == ["Paletten Moser", "Sägewerk Huber"]
+  expect plan.logs.map(log => market.grade_name(log.grade) else "") == ["D", "B"]
+  expect plan.pieces.map(piece => piece.to_cm) == [240, 241, 751, 752, 800]
+
+  // That's 302 liters at 50 euros, and 628 liters at 100 euros.
+  expect plan.value_cents == 1_510 + 6_280
+}
+
+test "a trunk that nobody buys is all waste" {
+  plan = Market.new().best_plan(cone(800, 400, 300), saw, [])
+  expect plan
+    == Plan { logs: [], pieces: [Piece { kind: :waste, from_cm: 0, to_cm: 800 }], value_cents: 0 }
+}
+
+test "a list with a mistake adds nothing, not even its good grades" {
+  var market = Market.new()
+  expect market.add_price_list("{huber}\ngrade C") fails BadPriceList { line: 11, .. }
+  expect market.mill_name(0) is none and market.grade_name(0) is none
+  expect market.add_price_list(moser) == 0
+}
+
+test "a number that's no mill's or grade's has no name" {
+  number = each(-1, 2)
+  expect two_mills().mill_name(number) is none and two_mills().grade_name(number) is none
+}
+
+test "a bad saw, buyer or trunk is refused" {
+  (market, trunk) = (two_mills(), cone(800, 400, 300))
+  expect market.best_plan(trunk, Saw { ..saw, grid_cm: each(0, 20_001) }, [
+    0,
+  ]) fails :grid_out_of_range
+  expect market.best_plan(trunk, Saw { ..saw, kerf_cm: each(-1, 20_001) }, [
+    0,
+  ]) fails :kerf_out_of_range
+  expect market.best_plan(trunk, saw, [1, each(-1, 2)]) fails :unknown_buyer(1)
+  expect market.best_plan(cone(0, 400, 300), saw, [0]) fails :bad_trunk(:length_out_of_range)
+}
+
+expect explain_refusal(:unknown_buyer(1)) == "buyer 2 isn't the number of a mill"
