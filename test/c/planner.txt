@@ -1,0 +1,40 @@
+Trunk 1: 296.21 EUR
+     0 to  520  log 500 cm x 48 cm  149.33 EUR  Schreinerholz Gruber, Fichte A
+   520 to  521  cut
+   521 to 1031  log 500 cm x 42 cm   69.99 EUR  Sägewerk Huber, Fichte B
+  1031 to 1032  cut
+  1032 to 1542  log 500 cm x 35 cm   51.95 EUR  Sägewerk Huber, Fichte B
+  1542 to 1543  cut
+  1543 to 2053  log 500 cm x 26 cm   23.32 EUR  Sägewerk Huber, Fichte C
+  2053 to 2054  cut
+  2054 to 2254  log 200 cm x 17 cm    1.62 EUR  Paletten Moser, Industrieholz
+  2254 to 2255  cut
+  2255 to 2400  waste
+Trunk 2:  66.56 EUR
+     0 to   79  waste
+    79 to   80  cut
+    80 to  325  log 240 cm x 33 cm   11.89 EUR  Paletten Moser, Palette
+   325 to  326  cut
+   326 to  836  log 500 cm x 29 cm   35.64 EUR  Sägewerk Huber, Fichte B
+   836 to  837  cut
+   837 to 1082  log 240 cm x 25 cm    6.84 EUR  Paletten Moser, Palette
+  1082 to 1083  cut
+  1083 to 1593  log 500 cm x 19 cm   11.36 EUR  Sägewerk Huber, Fichte B
+  1593 to 1594  cut
+  1594 to 1794  log 200 cm x 12 cm    0.83 EUR  Paletten Moser, Industrieholz
+  1794 to 1795  cut
+  1795 to 1900  waste
+Trunk 3: 233.43 EUR
+     0 to   19  waste
+    19 to   20  cut
+    20 to  530  log 500 cm x 48 cm   91.41 EUR  Sägewerk Huber, Fichte B
+   530 to  531  cut
+   531 to 1041  log 500 cm x 42 cm   69.99 EUR  Sägewerk Huber, Fichte B
+  1041 to 1042  cut
+  1042 to 1552  log 500 cm x 34 cm   49.03 EUR  Sägewerk Huber, Fichte B
+  1552 to 1553  cut
+  1553 to 2063  log 500 cm x 25 cm   21.56 EUR  Sägewerk Huber, Fichte C
+  2063 to 2064  cut
+  2064 to 2264  log 200 cm x 16 cm    1.44 EUR  Paletten Moser, Industrieholz
+  2264 to 2265  cut
+  2265 to 2400  waste
