@@ -44,8 +44,8 @@ pub data Log {
 pub fn Limits.allow(self, profile: Profile, at_cm: Int) -> Bool {
   require 0 <= at_cm < profile.length_cm
 
-  @thinnest_mm <= profile.diameters_mm[at_cm] <= @thickest_mm
-    and @thinnest_mm <= profile.diameters_mm[at_cm + 1] <= @thickest_mm
+  profile.thicknesses[at_cm].is_between(@thinnest_mm, @thickest_mm)
+    and profile.thicknesses[at_cm + 1].is_between(@thinnest_mm, @thickest_mm)
     and profile.flaws[at_cm].are_within(@flaws)
 }
 
@@ -61,7 +61,7 @@ pub fn appraise(
   require number < grades.size
   require from_cm + row.length_cm + grades[number].allowance_cm <= profile.length_cm
 
-  middle_cm = profile.diameters_mm[from_cm + row.length_cm / 2] / 10
+  middle_cm = profile.thicknesses[from_cm + row.length_cm / 2].down_mm / 10
   price = try row.prices.first_where(price => price.thinnest_cm <= middle_cm <= price.thickest_cm)
   liters = scaling.volume(middle_cm, row.length_cm)
   Log {

@@ -13,6 +13,10 @@ test "both ends of a centimeter have to be within the diameters" {
   expect allowed_along(cone(3, 99, 102)) == [false, true, true]
 }
 
+test "wood that's too thick by part of a millimeter isn't allowed" {
+  expect allowed_along(cone(4, 601, 599)) == [false, false, true, true]
+}
+
 test "a defect may be as large as its limit, and no larger" {
   (kind, limit) = each((DefectKind.knot, 40), (DefectKind.rot, 10), (DefectKind.bend, 15))
   defects = [defect(kind, 0, 1, limit), defect(kind, 1, 2, limit + 1)]

@@ -7,10 +7,17 @@ import ./units { DiameterMm, LengthCm }
 pub data Profile {
   length_cm: LengthCm,
   // There's one of these for each position, including both ends.
-  diameters_mm: List<DiameterMm>,
+  thicknesses: List<Thickness>,
   // The item at x is about the wood between x and x + 1.
   flaws: List<Flaws>,
-} where diameters_mm.size == length_cm + 1 and flaws.size == length_cm
+} where thicknesses.size == length_cm + 1 and flaws.size == length_cm
+
+// A diameter that's rounded each way, so that neither limit can be passed by part of a millimeter.
+pub data Thickness { down_mm: DiameterMm, up_mm: DiameterMm }
+
+pub fn Thickness.is_between(self, thinnest_mm: Int, thickest_mm: Int) -> Bool {
+  thinnest_mm <= @down_mm and @up_mm <= thickest_mm
+}
 
 // A size for each kind of defect: the worst in some wood, or the worst that a buyer takes.
 pub data Flaws { knot_mm: Int, rot_percent: Int, bend_mm_per_m: Int }
@@ -33,13 +40,14 @@ pub fn Profile.of(trunk: Trunk) -> Profile fails BadTrunk {
   trunk.check()
   Profile {
     length_cm: trunk.length_cm,
-    diameters_mm: diameters_along(trunk),
+    thicknesses: thicknesses_along(trunk),
     flaws: flaws_along(trunk),
   }
 }
 
-fn diameters_along(trunk: Trunk) -> List<DiameterMm> {
-  var along: List<DiameterMm> = [trunk.diameters[0].mm]
+fn thicknesses_along(trunk: Trunk) -> List<Thickness> {
+  butt_mm = trunk.diameters[0].mm
+  var along: List<Thickness> = [Thickness { down_mm: butt_mm, up_mm: butt_mm }]
   for i in 1..trunk.diameters.size {
     (below, above) = (trunk.diameters[i - 1], trunk.diameters[i])
     for at_cm in below.at_cm + 1..above.at_cm + 1 { along.push(interpolate(below, above, at_cm)) }
@@ -48,10 +56,10 @@ fn diameters_along(trunk: Trunk) -> List<DiameterMm> {
   along
 }
 
-// Rounds down to whole millimeters.
-fn interpolate(below: Diameter, above: Diameter, at_cm: Int) -> DiameterMm {
+fn interpolate(below: Diameter, above: Diameter, at_cm: Int) -> Thickness {
   weighted = below.mm * (above.at_cm - at_cm) + above.mm * (at_cm - below.at_cm)
-  weighted / (above.at_cm - below.at_cm)
+  span = above.at_cm - below.at_cm
+  Thickness { down_mm: weighted / span, up_mm: weighted.ceil_div(span) }
 }
 
 fn flaws_along(trunk: Trunk) -> List<Flaws> {

@@ -2,12 +2,14 @@ import ./samples { cone, defect, measured }
 
 test "the trunk tapers evenly between its diameters, and may swell" {
   profile = Profile.of(measured(6, [(0, 400), (4, 360), (6, 380)]))
-  expect profile.diameters_mm == [400, 390, 380, 370, 360, 370, 380]
+  expect profile.thicknesses.map(here => here.down_mm) == [400, 390, 380, 370, 360, 370, 380]
 }
 
-test "a diameter between two measurements is rounded down" {
-  expect Profile.of(cone(3, 102, 100)).diameters_mm == [102, 101, 100, 100]
-  expect Profile.of(cone(3, 100, 102)).diameters_mm == [100, 100, 101, 102]
+test "a diameter between two measurements is rounded each way" {
+  thinning = Profile.of(cone(3, 102, 100)).thicknesses
+  expect thinning.map(here => here.down_mm) == [102, 101, 100, 100]
+  expect thinning.map(here => here.up_mm) == [102, 102, 101, 100]
+  expect Profile.of(cone(3, 100, 102)).thicknesses == thinning.reversed()
 }
 
 test "each centimeter has the worst defect of each kind that covers it" {

@@ -41,17 +41,19 @@ fn cell(euros: Int) -> Text {
   if euros == 0 { "-" } else { "{euros}" }
 }
 
-fn diameter_mm(trunk: Trunk, at_cm: Int) -> Int {
+fn diameter_mm(trunk: Trunk, at_cm: Int) -> F64 {
   below = trunk.diameters.last_where(d => d.at_cm <= at_cm) else panic("the butt is measured")
-  above = trunk.diameters.first_where(d => d.at_cm > at_cm) else return below.mm
-  below.mm + ((above.mm - below.mm) * (at_cm - below.at_cm)).floor_div(above.at_cm - below.at_cm)
+  above = trunk.diameters.first_where(d => d.at_cm > at_cm) else return F64(below.mm)
+  change = F64((above.mm - below.mm) * (at_cm - below.at_cm)) / F64(above.at_cm - below.at_cm)
+  F64(below.mm) + change
 }
 
 // Returns the cents that the mill pays for the wood between two positions, if it takes it.
 fn Mill.pays(self, trunk: Trunk, from_cm: Int, to_cm: Int) -> Int? {
   (length_cm, thin, thick) = try @rows.first_where(row => row.0 + @allowance_cm == to_cm - from_cm)
   for at_cm in from_cm..=to_cm {
-    if not 10 * @thinnest_cm <= diameter_mm(trunk, at_cm) <= 10 * @thickest_cm { return none }
+    mm = diameter_mm(trunk, at_cm)
+    if not F64(10 * @thinnest_cm) <= mm <= F64(10 * @thickest_cm) { return none }
   }
 
   for defect in trunk.defects {
@@ -66,10 +68,10 @@ fn Mill.pays(self, trunk: Trunk, from_cm: Int, to_cm: Int) -> Int? {
     }
   }
 
-  middle_cm = diameter_mm(trunk, from_cm + length_cm / 2) / 10
-  euros = if middle_cm < @thick_from_cm { thin } else { thick }
+  middle_cm = (diameter_mm(trunk, from_cm + length_cm / 2) / 10.0).floor()
+  euros = if middle_cm < F64(@thick_from_cm) { thin } else { thick }
   if euros == 0 { return none }
-  liters = (pi / 4.0 * F64(middle_cm * middle_cm * length_cm) / 1000.0).round()
+  liters = (pi / 4.0 * middle_cm * middle_cm * F64(length_cm) / 1000.0).round()
   (liters * F64(euros) / 10.0).round().to_int()
 }
 

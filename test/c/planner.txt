@@ -25,16 +25,16 @@ Trunk 2:  66.56 EUR
   1794 to 1795  cut
   1795 to 1900  waste
 Trunk 3: 233.43 EUR
-     0 to   19  waste
-    19 to   20  cut
-    20 to  530  log 500 cm x 48 cm   91.41 EUR  Sägewerk Huber, Fichte B
-   530 to  531  cut
-   531 to 1041  log 500 cm x 42 cm   69.99 EUR  Sägewerk Huber, Fichte B
-  1041 to 1042  cut
-  1042 to 1552  log 500 cm x 34 cm   49.03 EUR  Sägewerk Huber, Fichte B
-  1552 to 1553  cut
-  1553 to 2063  log 500 cm x 25 cm   21.56 EUR  Sägewerk Huber, Fichte C
-  2063 to 2064  cut
-  2064 to 2264  log 200 cm x 16 cm    1.44 EUR  Paletten Moser, Industrieholz
-  2264 to 2265  cut
-  2265 to 2400  waste
+     0 to   21  waste
+    21 to   22  cut
+    22 to  532  log 500 cm x 48 cm   91.41 EUR  Sägewerk Huber, Fichte B
+   532 to  533  cut
+   533 to 1043  log 500 cm x 42 cm   69.99 EUR  Sägewerk Huber, Fichte B
+  1043 to 1044  cut
+  1044 to 1554  log 500 cm x 34 cm   49.03 EUR  Sägewerk Huber, Fichte B
+  1554 to 1555  cut
+  1555 to 2065  log 500 cm x 25 cm   21.56 EUR  Sägewerk Huber, Fichte C
+  2065 to 2066  cut
+  2066 to 2266  log 200 cm x 16 cm    1.44 EUR  Paletten Moser, Industrieholz
+  2266 to 2267  cut
+  2267 to 2400  waste
