@@ -4,10 +4,15 @@ set -eu
 
 stet build --lib c bucking.stet -o dist/c
 
+# The sanitizer reports a result that leaks or is freed twice.
 compile() {
-  cc -O2 -Wall -Wextra -Werror -iquote dist/c "$1" dist/c/libbucking.a -pthread -o "$2"
+  cc -O2 -Wall -Wextra -Werror -fsanitize=address -iquote dist/c \
+    "$1" dist/c/bucking_rt.c dist/c/libbucking.a -pthread -o "$2"
 }
 
 compile demo/planner.c dist/planner
 dist/planner > dist/planner.txt
 diff test/c/planner.txt dist/planner.txt
+
+compile test/c/api_test.c dist/api_test
+dist/api_test

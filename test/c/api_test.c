@@ -1,0 +1,123 @@
+// Tests the library as C sees it: its failures, its memory, threads and the largest trunk.
+#include <pthread.h>
+#include <stdio.h>
+#include <stdlib.h>
+#include <string.h>
+
+#include "bucking.h"
+
+#define EXPECT(condition) \
+  ((condition) ? (void)0 : (fprintf(stderr, "line %d: %s\n", __LINE__, #condition), exit(1)))
+
+#define NO_LIMITS "thinnest 0 cm\nthickest any\nknots any\nrot any\nbend any\nallowance 0 cm\n"
+
+static const char huber[] = "mill Huber\ngrade B\n" NO_LIMITS "middle 0+\nlength 400 cm 100\n";
+static const bucking_Saw saw = {.grid_cm = 1, .kerf_cm = 1};
+static const int64_t first_mill[] = {0};
+static const bucking_IntSlice buyers = {first_mill, 1};
+
+static bucking_IntOrBadPriceList add(bucking_Market *market, const char *text) {
+  return bucking_Market_add_price_list(market, (bucking_Bytes){(const uint8_t *)text, strlen(text)});
+}
+
+static bucking_Market market_of(const char *text) {
+  bucking_Market market;
+  bucking_Market_new(&market);
+  EXPECT(add(&market, text).kind == bucking_IntOrBadPriceList_ok);
+  return market;
+}
+
+static bool says(bucking_Text text, const char *expected) {
+  bool is_same = text.size == strlen(expected) && memcmp(text.data, expected, text.size) == 0;
+  bucking_drop_Text(&text);
+  return is_same;
+}
+
+static bucking_PlanOrRefusal plan_cylinder(const bucking_Market *market, int64_t cm, int64_t mm) {
+  bucking_Diameter ends[] = {{0, mm}, {cm, mm}};
+  bucking_Trunk trunk = {.length_cm = cm, .diameters = {ends, 2, 0}, .defects = {NULL, 0, 0}};
+  return bucking_Market_best_plan(market, &trunk, &saw, buyers);
+}
+
+// Checks that the pieces make up the trunk, frees the plan and returns its value.
+static int64_t value_of(bucking_PlanOrRefusal plan, int64_t length_cm) {
+  EXPECT(plan.kind == bucking_PlanOrRefusal_ok);
+  int64_t at_cm = 0, value_cents = plan.ok.value_cents;
+  for (size_t i = 0; i < plan.ok.pieces.size; i++) {
+    EXPECT(plan.ok.pieces.data[i].from_cm == at_cm);
+    at_cm = plan.ok.pieces.data[i].to_cm;
+  }
+  EXPECT(at_cm == length_cm);
+  bucking_drop_Plan(&plan.ok);
+  return value_cents;
+}
+
+static void mistakes_come_back_as_failures(void) {
+  bucking_Market market = market_of(huber);
+
+  bucking_IntOrBadPriceList latin1 = add(&market, "\nmill S\xe4ge");
+  EXPECT(latin1.kind == bucking_IntOrBadPriceList_failed && latin1.failed.line == 2);
+  EXPECT(says(bucking_explain_price_list(&latin1.failed), "line 2: the text must be saved as UTF-8"));
+  EXPECT(!bucking_Market_mill_name(&market, 1).is_some);
+  EXPECT(!bucking_Market_grade_name(&market, INT64_MIN).is_some);
+
+  bucking_PlanOrRefusal endless = plan_cylinder(&market, INT64_MAX, 300);
+  EXPECT(endless.kind == bucking_PlanOrRefusal_failed);
+  EXPECT(endless.failed.kind == bucking_Refusal_bad_trunk);
+  EXPECT(endless.failed.bad_trunk.kind == bucking_BadTrunk_length_out_of_range);
+
+  bucking_PlanOrRefusal negative = plan_cylinder(&market, 900, -300);
+  EXPECT(negative.kind == bucking_PlanOrRefusal_failed);
+  EXPECT(says(bucking_explain_refusal(&negative.failed), "diameter 1 must be from 0 to 20000 mm"));
+
+  // The market still works. These are two logs of 283 liters.
+  EXPECT(value_of(plan_cylinder(&market, 900, 300), 900) == 2 * 2830);
+  bucking_drop_Market(&market);
+}
+
+static void *plan_many(void *market) {
+  for (int64_t cm = 1; cm < 2000; cm += 7) {
+    EXPECT(value_of(plan_cylinder(market, cm, 300), cm) == (cm + 1) / 401 * 2830);
+  }
+  return NULL;
+}
+
+static void threads_share_a_market(void) {
+  bucking_Market market = market_of(huber);
+  pthread_t threads[4];
+  for (int i = 0; i < 4; i++) EXPECT(pthread_create(&threads[i], NULL, plan_many, &market) == 0);
+  for (int i = 0; i < 4; i++) EXPECT(pthread_join(threads[i], NULL) == 0);
+  bucking_drop_Market(&market);
+}
+
+// It's measured at every centimeter and has a defect in each, and a thousand lengths are on offer.
+static void the_largest_trunk_sells_whole_at_the_highest_price(void) {
+  enum { LENGTH_CM = 20000 };
+  static char list[40000] = "mill Giant\ngrade A\n" NO_LIMITS "middle 0+\n";
+  for (int cm = 20; cm <= LENGTH_CM; cm += 20) {
+    sprintf(list + strlen(list), "length %d cm 1000000\n", cm);
+  }
+
+  static bucking_Diameter diameters[LENGTH_CM + 1];
+  static bucking_Defect defects[LENGTH_CM];
+  for (int cm = 0; cm <= LENGTH_CM; cm++) diameters[cm] = (bucking_Diameter){cm, 20000};
+  for (int cm = 0; cm < LENGTH_CM; cm++) {
+    defects[cm] = (bucking_Defect){.kind = cm % 3, .from_cm = cm, .to_cm = LENGTH_CM, .size = 100};
+  }
+
+  bucking_Market market = market_of(list);
+  bucking_Trunk trunk = {
+    .length_cm = LENGTH_CM,
+    .diameters = {diameters, LENGTH_CM + 1, 0},
+    .defects = {defects, LENGTH_CM, 0},
+  };
+  bucking_PlanOrRefusal plan = bucking_Market_best_plan(&market, &trunk, &saw, buyers);
+  EXPECT(value_of(plan, LENGTH_CM) == INT64_C(62831853) * 100000);
+  bucking_drop_Market(&market);
+}
+
+int main(void) {
+  mistakes_come_back_as_failures();
+  threads_share_a_market();
+  the_largest_trunk_sells_whole_at_the_highest_price();
+}
