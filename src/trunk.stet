@@ -50,8 +50,34 @@ BadTrunk is Shown {
   }
 }
 
+pub spec fn Trunk.is_well_measured(self) -> Bool {
+  1 <= @length_cm <= max_length_cm
+    and @diameters.size >= 2
+    and @diameters[0].at_cm == 0
+    and @diameters[@diameters.size - 1].at_cm == @length_cm
+    and every i in 1..@diameters.size { @diameters[i - 1].at_cm < @diameters[i].at_cm }
+    and every diameter in @diameters { 0 <= diameter.mm <= max_diameter_mm }
+    and every defect in @defects {
+      0 <= defect.from_cm < defect.to_cm <= @length_cm and 0 <= defect.size <= defect.kind.max_size
+    }
+}
+
+// The diameter at a position in millimeters, rounded down and rounded up.
+pub spec fn Trunk.diameter_at(self, at_cm: Int) -> (Int, Int) {
+  opaque
+  i = @diameters.find_where(diameter => diameter.at_cm >= at_cm) else return (0, 0)
+  above = @diameters[i]
+  if i == 0 { return (above.mm, above.mm) }
+
+  below = @diameters[i - 1]
+  (rise, run) = ((above.mm - below.mm) * (at_cm - below.at_cm), above.at_cm - below.at_cm)
+  (below.mm + rise.floor_div(run), below.mm + rise.ceil_div(run))
+}
+
 // Fails at the first measurement that can't be right.
 pub fn Trunk.check(self) fails BadTrunk {
+  claim succeeds == @is_well_measured()
+
   if not 1 <= @length_cm <= max_length_cm { fail :length_out_of_range }
   if @diameters.first()?.at_cm != 0 { fail :butt_not_measured }
 
