@@ -5,6 +5,7 @@ import ./src/layout { Piece, pieces_around }
 import ./src/list_lines { BadPriceList }
 import ./src/price_list
 import ./src/profile { Profile }
+import ./src/rules { is_possible, worth }
 import ./src/search { Spacing, best_logs }
 import ./src/trunk { BadTrunk, Trunk }
 import ./src/units { max_length_cm }
@@ -47,6 +48,28 @@ export fn Market.grade_name(self, grade: Int) -> Str? { (try @grades.get(grade))
 // Returns the most valuable way to cut a trunk for `buyers`, which are the numbers of the mills
 // that may have its logs.
 export fn Market.best_plan(self, trunk: Trunk, saw: Saw, buyers: [Int]) -> Plan fails Refusal {
+  // Only bad input is refused.
+  claim succeeds
+    == (trunk.is_well_measured()
+      and 1 <= saw.grid_cm <= max_length_cm
+      and 0 <= saw.kerf_cm <= max_length_cm
+      and every mill in buyers { 0 <= mill < @mill_names.size })
+
+  // Every log meets its buyer's limits along its whole length, and the total is what they pay.
+  claim if succeeds {
+    is_possible(result.logs, @grades, buyers, trunk, saw.grid_cm, saw.kerf_cm)
+      and result.value_cents == worth(result.logs)
+  }
+
+  // No other plan on the same grid is worth more.
+  claim if succeeds {
+    every rival: List<Log> {
+      if is_possible(rival, @grades, buyers, trunk, saw.grid_cm, saw.kerf_cm) {
+        worth(rival) <= result.value_cents
+      }
+    }
+  }
+
   if not 1 <= saw.grid_cm <= max_length_cm { fail :grid_out_of_range }
   if not 0 <= saw.kerf_cm <= max_length_cm { fail :kerf_out_of_range }
   if buyers.find_where(mill => not 0 <= mill < @mill_names.size) is some(index) {

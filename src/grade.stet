@@ -1,6 +1,7 @@
 // What a mill buys, in the form that its price list is compiled to, and a log that it has bought.
 
 import ./profile { Flaws, Profile }
+import ./rules { is_priced_by, meets_limits }
 import ./scaling
 import ./units { DiameterCm, DiameterMm, LengthCm, Liters, LogCents, PriceCents }
 
@@ -43,6 +44,7 @@ pub data Log {
 // Tells whether the centimeter of wood that begins at `at_cm` is within the limits.
 pub fn Limits.allow(self, profile: Profile, at_cm: Int) -> Bool {
   require 0 <= at_cm < profile.length_cm
+  claim result == meets_limits(profile.trunk, self, at_cm, at_cm + 1)
 
   profile.thicknesses[at_cm].is_between(@thinnest_mm, @thickest_mm)
     and profile.thicknesses[at_cm + 1].is_between(@thinnest_mm, @thickest_mm)
@@ -60,6 +62,15 @@ pub fn appraise(
 ) -> Log? {
   require number < grades.size
   require from_cm + row.length_cm + grades[number].allowance_cm <= profile.length_cm
+
+  // It finds the one log that the row prices there, if there is one.
+  claim every log: Log {
+    (result == log)
+      == (log.from_cm == from_cm
+        and log.grade == number
+        and log.mill == grades[number].mill
+        and is_priced_by(log, row, grades[number].allowance_cm, profile.trunk))
+  }
 
   middle_cm = profile.thicknesses[from_cm + row.length_cm / 2].down_mm / 10
   price = try row.prices.first_where(price => price.thinnest_cm <= middle_cm <= price.thickest_cm)

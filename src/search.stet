@@ -1,11 +1,17 @@
 // Finds the most valuable logs in a trunk, by dynamic programming from its tip down to its butt.
 
-import ./grade { Grade, Log, appraise }
+part proofs/search
+
+import ./grade { Grade, Limits, Log, appraise }
 import ./profile { Profile }
-import ./units { LengthCm }
+import ./rules { are_apart, is_possible, is_priced_by, is_sale, meets_limits, worth }
+import ./trunk { Trunk }
+import ./units { LengthCm, max_log_cents }
 
 // Logs begin at multiples of the grid, and have at least the width of a saw cut between them.
 pub data Spacing { grid_cm: LengthCm, kerf_cm: LengthCm } where grid_cm > 0
+
+type Search { grades: [Grade], buyers: [Int], profile: read Profile, spacing: Spacing }
 
 // The best that can be done with the wood from some position up to the tip.
 type Best { value_cents: Int, first: Log? }
@@ -13,55 +19,128 @@ type Best { value_cents: Int, first: Log? }
 // Returns the logs in order from the butt. Of plans that are worth the same, it takes the one whose
 // first log is nearest the butt, and then the grade and the row that come first.
 pub fn best_logs(grades: [Grade], buyers: [Int], profile: Profile, spacing: Spacing) -> List<Log> {
-  follow(best_by_position(grades, buyers, profile, spacing), spacing)
+  claim is_possible(result, grades, buyers, profile.trunk, spacing.grid_cm, spacing.kerf_cm)
+  claim every rival: List<Log> {
+    if is_possible(rival, grades, buyers, profile.trunk, spacing.grid_cm, spacing.kerf_cm) {
+      worth(rival) <= worth(result)
+    }
+  }
+
+  search = Search { grades, buyers, profile, spacing }
+  best = search.best_by_position()
+  prove every rival: List<Log> {
+    if is_possible(rival, grades, buyers, profile.trunk, spacing.grid_cm, spacing.kerf_cm) {
+      worth(rival) <= best[0].value_cents
+    }
+  } by {
+    no_rival_is_better(search, best, rival, 0)
+  }
+
+  search.follow(best)
 }
 
-fn best_by_position(
-  grades: [Grade],
-  buyers: [Int],
-  profile: Profile,
-  spacing: Spacing,
-) -> List<Best> {
-  is_wanted = grades.map(grade => buyers.has(grade.mill))
-  var best = List.filled(profile.length_cm + 1, Best { value_cents: 0, first: none })
+fn Search.best_by_position(self) -> List<Best> {
+  claim @is_solved_from(result, 0)
+
+  is_wanted = @grades.map(grade => @buyers.has(grade.mill))
+  var best = List.filled(@profile.length_cm + 1, Best { value_cents: 0, first: none })
 
   // For each grade, this is how far up the wood stays within its limits. So a log's whole length
   // is checked by one comparison.
-  var reach_cm = List.filled(grades.size, profile.length_cm)
+  var reach_cm = List.filled(@grades.size, @profile.length_cm)
 
-  for at_cm in reverse 0..profile.length_cm {
-    var here = best[at_cm + 1]
-    is_on_grid = at_cm % spacing.grid_cm == 0
-    for number, grade in reverse grades {
-      if not is_wanted[number] { continue }
-      if not grade.limits.allow(profile, at_cm) { reach_cm[number] = at_cm }
-      if not is_on_grid { continue }
+  for at_cm in reverse 0..@profile.length_cm {
+    invariant @is_solved_from(best, at_cm) and @are_reaches_from(reach_cm, at_cm)
 
-      for row in reverse grade.rows {
-        if at_cm + row.length_cm + grade.allowance_cm > reach_cm[number] { continue }
-        log = appraise(grades, number, row, profile, at_cm) else continue
-        value_cents =
-          log.value_cents + best[rest_after(log, spacing, profile.length_cm)].value_cents
-        if value_cents >= here.value_cents { here = Best { value_cents, first: log } }
-      }
-    }
-
+    @shorten(edit reach_cm, is_wanted, at_cm)
+    is_on_grid = at_cm % @spacing.grid_cm == 0
+    here = if is_on_grid { @best_from(at_cm, best, reach_cm) } else { best[at_cm + 1] }
+    proof one_more_is_solved(self, best, at_cm, here)
     best[at_cm] = here
   }
 
   best
 }
 
-// Returns where the wood that's left begins, once a log has been sawn off.
-fn rest_after(log: Log, spacing: Spacing, length_cm: Int) -> Int {
-  min(log.to_cm + spacing.kerf_cm, length_cm)
+// Stops each grade's reach at `at_cm` if that grade can't have the centimeter that begins there.
+fn Search.shorten(self, edit reach_cm: [LengthCm], is_wanted: [Bool], at_cm: LengthCm) {
+  proved require at_cm < @profile.length_cm and @are_reaches_from(reach_cm, at_cm + 1)
+  proved require is_wanted == @grades.map(grade => @buyers.has(grade.mill))
+  claim @are_reaches_from(reach_cm, at_cm)
+
+  for number, grade in @grades {
+    invariant reach_cm.size == @grades.size
+    invariant every n in 0..number { @is_reach(n, at_cm, reach_cm[n]) }
+    invariant every n in number..@grades.size { @is_reach(n, at_cm + 1, reach_cm[n]) }
+
+    proof reach_from_one_lower(self, number, at_cm, reach_cm[number])
+    if not (is_wanted[number] and grade.limits.allow(@profile, at_cm)) { reach_cm[number] = at_cm }
+  }
 }
 
-fn follow(best: [Best], spacing: Spacing) -> List<Log> {
+// Chooses between wasting the centimeter at `at_cm` and each log that could begin there.
+fn Search.best_from(self, at_cm: LengthCm, best: [Best], reach_cm: [LengthCm]) -> Best {
+  proved require at_cm < @profile.length_cm and at_cm % @spacing.grid_cm == 0
+  proved require @is_solved_from(best, at_cm + 1) and @are_reaches_from(reach_cm, at_cm)
+  claim @is_attained(result, best, at_cm) and result.value_cents >= best[at_cm + 1].value_cents
+  claim every log: Log {
+    if @allows(log) and log.from_cm == at_cm { @value_with(log, best) <= result.value_cents }
+  }
+
+  var here = best[at_cm + 1]
+  for number, grade in reverse @grades {
+    invariant @is_attained(here, best, at_cm) and here.value_cents >= best[at_cm + 1].value_cents
+    invariant every log: Log {
+      if @allows(log) and log.from_cm == at_cm and log.grade >= number {
+        @value_with(log, best) <= here.value_cents
+      }
+    }
+
+    spec before = here
+    for i, row in reverse grade.rows {
+      invariant @is_attained(here, best, at_cm) and here.value_cents >= before.value_cents
+      invariant every log: Log {
+        every r in i..grade.rows.size {
+          if @allows(log)
+              and log.from_cm == at_cm
+              and log.grade == number
+              and is_priced_by(log, grade.rows[r], grade.allowance_cm, @profile.trunk) {
+            @value_with(log, best) <= here.value_cents
+          }
+        }
+      }
+
+      if at_cm + row.length_cm + grade.allowance_cm > reach_cm[number] { continue }
+      log = appraise(@grades, number, row, @profile, at_cm) else continue
+      prove @allows(log)
+      value_cents = log.value_cents + best[@rest_after(log)].value_cents
+      if value_cents >= here.value_cents { here = Best { value_cents, first: log } }
+    }
+  }
+
+  here
+}
+
+// Returns where the wood that's left begins, once a log has been sawn off.
+fn Search.rest_after(self, log: Log) -> LengthCm {
+  min(log.to_cm + @spacing.kerf_cm, @profile.length_cm)
+}
+
+fn Search.follow(self, best: [Best]) -> List<Log> {
+  proved require @is_solved_from(best, 0)
+  claim are_apart(result, @spacing.kerf_cm) and every log in result { @allows(log) }
+  claim worth(result) == best[0].value_cents
+
   var logs = List<Log>(), at_cm = 0
   while best[at_cm].first is some(log) {
+    invariant 0 <= at_cm <= @profile.length_cm
+    invariant are_apart(logs, @spacing.kerf_cm) and every each in logs { @allows(each) }
+    invariant if logs.last() is some(last) { at_cm == @rest_after(last) }
+    invariant worth(logs) + best[at_cm].value_cents == best[0].value_cents
+    decreases @profile.length_cm - at_cm
+
     logs.push(log)
-    at_cm = rest_after(log, spacing, best.size - 1)
+    at_cm = @rest_after(log)
   }
 
   logs
