@@ -5,7 +5,7 @@ import ./src/layout { Piece, pieces_around }
 import ./src/list_lines { BadPriceList }
 import ./src/price_list
 import ./src/profile { Profile }
-import ./src/rules { is_possible, worth }
+import ./src/rules { add_up, are_sawn, is_possible, show_logs, worth }
 import ./src/search { Spacing, best_logs }
 import ./src/trunk { BadTrunk, Trunk }
 import ./src/units { max_length_cm }
@@ -54,6 +54,13 @@ export fn Market.best_plan(self, trunk: Trunk, saw: Saw, buyers: [Int]) -> Plan 
       and 1 <= saw.grid_cm <= max_length_cm
       and 0 <= saw.kerf_cm <= max_length_cm
       and every mill in buyers { 0 <= mill < @mill_names.size })
+
+  // Logs, saw cuts and waste add up exactly to the trunk's length.
+  claim if succeeds {
+    add_up(result.pieces, trunk.length_cm)
+      and show_logs(result.pieces, result.logs)
+      and are_sawn(result.pieces, saw.kerf_cm)
+  }
 
   // Every log meets its buyer's limits along its whole length, and the total is what they pay.
   claim if succeeds {

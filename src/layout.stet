@@ -1,6 +1,7 @@
 // Fills the gaps between logs with saw cuts and waste, so that every centimeter is accounted for.
 
 import ./grade { Log }
+import ./rules { add_up, are_apart, are_sawn, show_logs }
 import ./units { LengthCm }
 
 pub type PieceKind = log | saw_cut | waste
@@ -10,8 +11,18 @@ pub data Piece { kind: PieceKind, from_cm: LengthCm, to_cm: LengthCm }
 
 // Returns the whole trunk as pieces, in order from the butt.
 pub fn pieces_around(logs: [Log], length_cm: LengthCm, kerf_cm: LengthCm) -> List<Piece> {
+  proved require are_apart(logs, kerf_cm)
+    and every log in logs { log.from_cm < log.to_cm <= length_cm }
+  claim add_up(result, length_cm) and show_logs(result, logs) and are_sawn(result, kerf_cm)
+
   var pieces = List<Piece>(), at_cm: LengthCm = 0
-  for log in logs {
+  for i, log in logs {
+    invariant at_cm == if i == 0 { 0 } else { min(logs[i - 1].to_cm + kerf_cm, length_cm) }
+    invariant add_up(pieces, at_cm) and show_logs(pieces, logs[..i]) and are_sawn(pieces, kerf_cm)
+    invariant if at_cm < length_cm and pieces.last() is some(last) {
+      last.kind == :saw_cut and last.to_cm - last.from_cm == kerf_cm
+    }
+
     if at_cm < log.from_cm {
       // Where there's less wood than the saw is wide, the saw just shaves it off.
       cut_from_cm = max(log.from_cm - kerf_cm, at_cm)

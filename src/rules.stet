@@ -2,6 +2,7 @@
 // `Market.best_plan` are made of these, and none of them ever runs.
 
 import ./grade { Grade, Limits, Log, Row }
+import ./layout { Piece }
 import ./scaling
 import ./trunk { Trunk }
 
@@ -60,3 +61,37 @@ pub spec fn is_possible(
 }
 
 pub spec fn worth(logs: [Log]) -> Int { logs.sum(log => log.value_cents) }
+
+// The pieces lie end to end from the butt, and their lengths add up to `length_cm`.
+pub spec fn add_up(pieces: [Piece], length_cm: Int) -> Bool {
+  pieces.sum(piece => piece.to_cm - piece.from_cm) == length_cm
+    and (pieces.last()?.to_cm else 0) == length_cm
+    and every i, piece in pieces {
+      piece.from_cm <= piece.to_cm and piece.from_cm == if i == 0 { 0 } else { pieces[i - 1].to_cm }
+    }
+}
+
+// The pieces that are marked as logs are just these logs, in the same order.
+pub spec fn show_logs(pieces: [Piece], logs: [Log]) -> Bool {
+  pieces.filter(piece => piece.kind == :log)
+    == logs.map(log => Piece { kind: :log, from_cm: log.from_cm, to_cm: log.to_cm })
+}
+
+// Two pieces of wood never touch. No cut is wider than the saw, and one that has waste beside it
+// is no narrower.
+pub spec fn are_sawn(pieces: [Piece], kerf_cm: Int) -> Bool {
+  every piece in pieces {
+    if piece.kind == :saw_cut { piece.to_cm - piece.from_cm <= kerf_cm }
+  }
+    and every i in 1..pieces.size {
+      can_touch(pieces[i - 1], pieces[i], kerf_cm) and can_touch(pieces[i], pieces[i - 1], kerf_cm)
+    }
+}
+
+spec fn can_touch(piece: Piece, neighbor: Piece, kerf_cm: Int) -> Bool {
+  match piece.kind {
+    :log => neighbor.kind == :saw_cut
+    :waste => neighbor.kind == :saw_cut and neighbor.to_cm - neighbor.from_cm == kerf_cm
+    :saw_cut => true
+  }
+}
