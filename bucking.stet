@@ -1,5 +1,8 @@
 // Chooses the most valuable way to cut a felled trunk into logs, which foresters call bucking.
 
+// A panic would end the planning program.
+must not panic
+
 import ./src/grade { Grade, Log }
 import ./src/layout { Piece, pieces_around }
 import ./src/list_lines { BadPriceList }
@@ -32,6 +35,17 @@ export fn Market.new() -> Market { Market { mill_names: [], grades: [] } }
 
 // Compiles one mill's price list from UTF-8 text, and returns that mill's number.
 export fn Market.add_price_list(edit self, text: [u8]) -> Size fails BadPriceList {
+  // A list that's refused changes nothing, and one that's added leaves the others as they were.
+  claim if fails { identical(self, old self) }
+  claim (old @mill_names).is_prefix_of(@mill_names) and (old @grades).is_prefix_of(@grades)
+
+  // Its grades belong to a mill with a new number.
+  claim if succeeds {
+    result == old @mill_names.size
+      and @mill_names.size == result + 1
+      and every i in (old @grades.size)..@grades.size { @grades[i].mill == result }
+  }
+
   mill = @mill_names.size
   list = price_list.compile(text, mill)
   @mill_names.push(list.mill_name)
@@ -48,6 +62,8 @@ export fn Market.grade_name(self, grade: Int) -> Str? { (try @grades.get(grade))
 // Returns the most valuable way to cut a trunk for `buyers`, which are the numbers of the mills
 // that may have its logs.
 export fn Market.best_plan(self, trunk: Trunk, saw: Saw, buyers: [Int]) -> Plan fails Refusal {
+  claim terminates
+
   // Only bad input is refused.
   claim succeeds
     == (trunk.is_well_measured()

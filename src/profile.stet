@@ -62,6 +62,8 @@ pub fn Flaws.are_within(self, limits: Flaws) -> Bool {
 }
 
 fn Flaws.include(edit self, defect: Defect) {
+  proved require defect.size <= defect.kind.max_size
+
   match defect.kind {
     :knot => @knot_mm = max(@knot_mm, defect.size)
     :rot => @rot_percent = max(@rot_percent, defect.size)

@@ -20,6 +20,7 @@ type Best { value_cents: Int, first: Log? }
 // first log is nearest the butt, and then the grade and the row that come first.
 pub fn best_logs(grades: [Grade], buyers: [Int], profile: Profile, spacing: Spacing) -> List<Log> {
   claim is_possible(result, grades, buyers, profile.trunk, spacing.grid_cm, spacing.kerf_cm)
+  claim worth(result) <= profile.length_cm * max_log_cents
   claim every rival: List<Log> {
     if is_possible(rival, grades, buyers, profile.trunk, spacing.grid_cm, spacing.kerf_cm) {
       worth(rival) <= worth(result)
