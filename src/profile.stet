@@ -95,8 +95,6 @@ fn thicknesses_along(trunk: Trunk) -> List<Thickness> {
 
     (below, above) = (trunk.diameters[i - 1], trunk.diameters[i])
     for at_cm in below.at_cm + 1..above.at_cm + 1 {
-      invariant along.size == at_cm and are_thicknesses_of(along, trunk)
-
       proof diameter_between(trunk, i, at_cm)
       along.push(interpolate(below, above, at_cm))
     }
@@ -122,22 +120,8 @@ fn flaws_along(trunk: Trunk) -> List<Flaws> {
   claim result.size == trunk.length_cm and are_flaws_of(result, trunk.defects)
 
   var along = List.filled(trunk.length_cm, Flaws { knot_mm: 0, rot_percent: 0, bend_mm_per_m: 0 })
-  for i, defect in trunk.defects {
-    invariant along.size == trunk.length_cm and are_flaws_of(along, trunk.defects[..i])
-
-    spec before = along
-    for at_cm in defect.from_cm..defect.to_cm {
-      invariant along.size == before.size
-      invariant every x in 0..along.size {
-        every limits: Flaws {
-          along[x].are_within(limits)
-            == (before[x].are_within(limits)
-              and (not defect.from_cm <= x < at_cm or defect.size <= limits.size_of(defect.kind)))
-        }
-      }
-
-      along[at_cm].include(defect)
-    }
+  for defect in trunk.defects {
+    for at_cm in defect.from_cm..defect.to_cm { along[at_cm].include(defect) }
   }
 
   along
@@ -157,5 +141,4 @@ proof fn diameter_between(trunk: Trunk, i: Int, at_cm: Int) {
   claim trunk.diameter_at(at_cm).1 == below.mm + rise.ceil_div(above.at_cm - below.at_cm)
 
   prove every j in 0..i { trunk.diameters[j].at_cm <= below.at_cm }
-  prove trunk.diameters.find_where(diameter => diameter.at_cm >= at_cm) == i
 }

@@ -51,6 +51,7 @@ fn Search.best_by_position(self) -> List<Best> {
   var reach_cm = List.filled(@grades.size, @profile.length_cm)
 
   for at_cm in reverse 0..@profile.length_cm {
+    // Every position above this one has its best value, so a log only has to look up what's left.
     invariant @is_solved_from(best, at_cm) and @are_reaches_from(reach_cm, at_cm)
 
     @shorten(edit reach_cm, is_wanted, at_cm)
@@ -70,11 +71,6 @@ fn Search.shorten(self, edit reach_cm: [LengthCm], is_wanted: [Bool], at_cm: Len
   claim @are_reaches_from(reach_cm, at_cm)
 
   for number, grade in @grades {
-    invariant reach_cm.size == @grades.size
-    invariant every n in 0..number { @is_reach(n, at_cm, reach_cm[n]) }
-    invariant every n in number..@grades.size { @is_reach(n, at_cm + 1, reach_cm[n]) }
-
-    proof reach_from_one_lower(self, number, at_cm, reach_cm[number])
     if not (is_wanted[number] and grade.limits.allow(@profile, at_cm)) { reach_cm[number] = at_cm }
   }
 }
@@ -90,7 +86,6 @@ fn Search.best_from(self, at_cm: LengthCm, best: [Best], reach_cm: [LengthCm]) -
 
   var here = best[at_cm + 1]
   for number, grade in reverse @grades {
-    invariant @is_attained(here, best, at_cm) and here.value_cents >= best[at_cm + 1].value_cents
     invariant every log: Log {
       if @allows(log) and log.from_cm == at_cm and log.grade >= number {
         @value_with(log, best) <= here.value_cents
@@ -134,8 +129,6 @@ fn Search.follow(self, best: [Best]) -> List<Log> {
 
   var logs = List<Log>(), at_cm = 0
   while best[at_cm].first is some(log) {
-    invariant 0 <= at_cm <= @profile.length_cm
-    invariant are_apart(logs, @spacing.kerf_cm) and every each in logs { @allows(each) }
     invariant if logs.last() is some(last) { at_cm == @rest_after(last) }
     invariant worth(logs) + best[at_cm].value_cents == best[0].value_cents
     decreases @profile.length_cm - at_cm

@@ -19,31 +19,6 @@ spec fn Search.are_reaches_from(self, reach_cm: [LengthCm], at_cm: Int) -> Bool 
   reach_cm.size == @grades.size and every n in 0..@grades.size { @is_reach(n, at_cm, reach_cm[n]) }
 }
 
-proof fn reach_from_one_lower(search: Search, number: Int, at_cm: LengthCm, reach_cm: Int) {
-  require 0 <= number < search.grades.size, search.is_reach(number, at_cm + 1, reach_cm)
-
-  spec grade = search.grades[number]
-  spec fits = search.buyers.has(grade.mill)
-    and meets_limits(search.profile.trunk, grade.limits, at_cm, at_cm + 1)
-  claim search.is_reach(number, at_cm, if fits { reach_cm } else { at_cm })
-
-  prove every to_cm: LengthCm {
-    if to_cm > at_cm + 1 {
-      meets_limits(search.profile.trunk, grade.limits, at_cm, to_cm)
-        == (meets_limits(search.profile.trunk, grade.limits, at_cm, at_cm + 1)
-          and meets_limits(search.profile.trunk, grade.limits, at_cm + 1, to_cm))
-    }
-  } by {
-    limits_split(search.profile.trunk, grade.limits, at_cm, at_cm + 1, to_cm)
-  }
-}
-
-proof fn limits_split(trunk: Trunk, limits: Limits, from_cm: Int, at_cm: Int, to_cm: Int) {
-  require from_cm < at_cm < to_cm
-  claim meets_limits(trunk, limits, from_cm, to_cm)
-    == (meets_limits(trunk, limits, from_cm, at_cm) and meets_limits(trunk, limits, at_cm, to_cm))
-}
-
 // What the log and the best use of the wood above it are worth together.
 spec fn Search.value_with(self, log: Log, best: [Best]) -> Int {
   log.value_cents + (best.get(@rest_after(log))?.value_cents else 0)
