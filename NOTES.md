@@ -15,3 +15,15 @@ SPEC.md is a short brief, so these were decided without the forester.
 4. The total is what the buyers' price lists say that they pay for those logs.
 5. No log goes to a mill that isn't buying.
 6. A mistake in a price list or a measurement is reported with its place. It never gives a plan, and never brings the planning program down.
+
+## Other rules
+- A value that equals a limit is within it.
+- A defect covers the wood between its two positions, so even a knot has to be at least 1 cm long. A log may begin or end exactly where a defect does. Defects that overlap don't add up.
+- The allowance is at a log's upper end. The middle of an odd length is taken half a centimeter nearer the butt.
+- A volume is rounded to liters before it's priced. Half a liter or half a cent is rounded up.
+- No cut is made at the trunk's own ends. Where less wood than the saw's width has to go, it's listed as a narrower cut. A saw of no width has cuts of no width.
+- Waste and cuts cost nothing, and a stretch of waste is one piece.
+- Of plans that are worth the same, the one whose first log is nearest the butt wins, then the grade that was added first, and then the length that's listed first. The same goes for each later log.
+- A price has a point or a comma before at most two decimals, and no separator for thousands. A price of 0 is refused, and so are a length that's listed twice in a grade and columns that overlap.
+- To rule out overflow, lengths go up to 200 m, diameters and knots to 20 m, bend to 1000 mm/m and prices to a million euros a cubic meter. A larger number is refused.
+- A market's lists can't be changed or removed. For new prices, add the new list and stop naming the old one as a buyer, or make a new market.
