@@ -2,10 +2,9 @@
 
 part proofs/search
 
-import ./grade { Grade, Limits, Log, appraise }
+import ./grade { Grade, Log, appraise }
 import ./profile { Profile }
 import ./rules { are_apart, is_possible, is_priced_by, is_sale, meets_limits, worth }
-import ./trunk { Trunk }
 import ./units { LengthCm, max_log_cents }
 
 // Logs begin at multiples of the grid, and have at least the width of a saw cut between them.

@@ -55,3 +55,11 @@ test "a tie goes to the log that's nearest the butt, and then to the first grade
   grades = [flat_grade(0, [(400, 9_000)]), flat_grade(1, [(400, 9_000)])]
   expect cut(grades, cone(700, 300, 300), buyers: [1, 0]) == [(0, 400, 0)]
 }
+
+test "a tie between two lengths goes to the one that's listed first" {
+  // These are 283 and 353 liters, so both logs fetch 99.90 euros.
+  short = (400, 35_300)
+  long = (500, 28_300)
+  expect cut([flat_grade(0, [short, long])], cone(500, 300, 300)) == [(0, 400, 0)]
+  expect cut([flat_grade(0, [long, short])], cone(500, 300, 300)) == [(0, 500, 0)]
+}
