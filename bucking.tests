@@ -47,6 +47,17 @@ test "the rotten butt goes for pallets, and the sound wood to the sawmill" {
   expect plan.value_cents == 1_510 + 6_280
 }
 
+test "a tie between two lengths goes to the one that the mill listed first" {
+  // These are 283 and 353 liters, so both logs fetch 99.90 euros.
+  (short, long) = ("length 400 cm 353", "length 500 cm 283")
+  (rows, winner_cm) = each(("{short}\n{long}", 400), ("{long}\n{short}", 500))
+
+  var market = Market.new()
+  mill = market.add_price_list(moser.replace("length 240 cm 50", rows))
+  plan = market.best_plan(cone(500, 300, 300), saw, [mill])
+  expect plan.logs.map(log => log.sold_length_cm) == [winner_cm]
+}
+
 test "a trunk that nobody buys is all waste" {
   plan = Market.new().best_plan(cone(800, 400, 300), saw, [])
   expect plan

@@ -108,8 +108,12 @@ const mistakes: List<(Int, Text, Mistake)> = [
   (9, "middle 15-20 20-29 35+", :columns_out_of_order),
   (9, "middle 19-15 20-29 35+", :columns_out_of_order),
   (9, "middle 15+ 20-29 35+", :columns_out_of_order),
+  (9, "middle 15-19 20-29 25+", :columns_out_of_order),
+  (9, "middle 15-19 30-39 20-29", :columns_out_of_order),
+  (9, "middle 15-19 20-29 2001+", :out_of_range(:middle)),
   (10, "length 4 m 1 2 3", :malformed(:length)),
   (10, "length 0 cm 1 2 3", :out_of_range(:length)),
+  (10, "length 20001 cm 1 2 3", :out_of_range(:length)),
   (10, "length 400 cm 1 2", :wrong_price_count),
   (10, "length 400 cm 1 2 3 4", :wrong_price_count),
   (10, "length 400 cm 1 2 free", :bad_price),
@@ -122,6 +126,42 @@ test "a mistake is reported at its line" {
   for (line, text, mistake) in mistakes {
     expect failure_of(with_line(line, text)) == BadPriceList { line, mistake }
   }
+}
+
+test "a length is refused the second time, whatever is listed in between" {
+  again = "{list}\nlength {each(400, 500)} cm 1 2 3"
+  expect failure_of(again) == BadPriceList { line: 12, mistake: :repeated(:length) }
+}
+
+test "lengths keep the order in which they're listed" {
+  rows = compile("{list}\nlength 300 cm 1 2 3", 0).grades[0].rows
+  expect rows.map(row => row.length_cm) == [400, 500, 300]
+}
+
+test "a column may hold just one diameter" {
+  prices = compile(with_line(9, "middle 19-19 20-20 2000+"), 0).grades[0].rows[0].prices
+  expect prices.map(price => price.thinnest_cm) == [19, 20, 2_000]
+  expect prices.map(price => price.thickest_cm) == [19, 20, 2_000]
+}
+
+test "a grade may take just one diameter" {
+  limits = compile(with_line(4, "thickest 14 cm"), 0).grades[0].limits
+  expect limits.thinnest_mm == 140 and limits.thickest_mm == 140
+}
+
+test "a number may be as large as NOTES.md says, and no larger" {
+  (line, keyword, largest, rest) = each(
+    (4, Keyword.thickest, 2_000, "cm"),
+    (5, Keyword.knots, 20_000, "mm"),
+    (6, Keyword.rot, 100, "%"),
+    (7, Keyword.bend, 1_000, "mm/m"),
+    (8, Keyword.allowance, 20_000, "cm"),
+    (10, Keyword.length, 20_000, "cm 1 2 3"),
+  )
+
+  expect failure_of(with_line(line, "{keyword.name} {largest} {rest}")) is none
+  expect failure_of(with_line(line, "{keyword.name} {largest + 1} {rest}"))
+    == BadPriceList { line, mistake: :out_of_range(keyword) }
 }
 
 test parse_price {
