@@ -26,3 +26,26 @@ test "a message has the line and an example" {
   bad = BadPriceList { line: 7, mistake: :malformed(:knots) }
   expect "{bad}" == "line 7: write this like `knots 40 mm`"
 }
+
+fn advice(mistake: Mistake) -> Text {
+  bad = BadPriceList { line: 3, mistake }
+  "{bad}".strip_prefix("line 3: ") else panic("a message begins with its line")
+}
+
+test advice {
+  :not_utf8                => "the text must be saved as UTF-8"
+  :missing(:rot)           => "a line such as `rot 10 %` is missing"
+  :repeated(:length)       => "this repeats an earlier `length` line"
+  :malformed(:bend)        => "write this like `bend 15 mm/m`"
+  :out_of_range(:thinnest) => "this `thinnest` line has an impossible number"
+  :limits_crossed          => "`thickest` is less than `thinnest`"
+  :columns_out_of_order    => "the columns must go from thin to thick, without overlapping"
+  :wrong_price_count       => "there must be one price or `-` for each column of `middle`"
+  :bad_price               => "a price must be from 0.01 to 1000000 euros, written like 92 or 92.50 or 92,50"
+}
+
+test "a misspelled keyword is answered with all the right ones" {
+  expect advice(:unknown_keyword)
+    == "a line must begin with one of "
+      + "mill, grade, thinnest, thickest, knots, rot, bend, allowance, middle, length"
+}

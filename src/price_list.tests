@@ -77,6 +77,10 @@ test "each grade has its own lines, in any order, and `any` lifts a limit" {
   }
 }
 
+test "the examples that messages give make a valid list" {
+  expect failure_of(Keyword.all.map(keyword => keyword.example).join("\n")) is none
+}
+
 test "a line that was left out is reported at its grade" {
   number = each(3..=9)
   keyword = Keyword.all[number - 1]
