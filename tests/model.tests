@@ -4,42 +4,11 @@
 import math { pi }
 import random { Rng }
 import ../bucking { Market, Saw }
+import ../src/grade { Log }
 import ../src/trunk { Defect, DefectKind, Diameter, Trunk }
+import ./mills { Grade, Mill, draw_mill }
 
-// A mill that buys one grade in two lengths. Each length has a price in euros for logs that are
-// thinner than `thick_from_cm` and one for the rest, where 0 means that it doesn't buy those.
-type Mill {
-  thinnest_cm: Int,
-  thickest_cm: Int,
-  knots: Int,
-  rot: Int,
-  bend: Int,
-  allowance_cm: Int,
-  thick_from_cm: Int,
-  rows: List<(Int, Int, Int)>,
-}
-
-type Case { mills: List<Mill>, buyers: List<Int>, trunk: Trunk, saw: Saw }
-
-fn Mill.price_list(self) -> Text {
-  rows = @rows.map(((cm, thin, thick)) => "length {cm} cm {cell(thin)} {cell(thick)}")
-  """
-    mill M
-    grade G
-    thinnest {@thinnest_cm} cm
-    thickest {@thickest_cm} cm
-    knots {@knots} mm
-    rot {@rot} %
-    bend {@bend} mm/m
-    allowance {@allowance_cm} cm
-    middle 0-{@thick_from_cm - 1} {@thick_from_cm}+
-    {rows.join("\n")}
-    """
-}
-
-fn cell(euros: Int) -> Text {
-  if euros == 0 { "-" } else { "{euros}" }
-}
+type Case { mills: List<Mill>, lists: List<Text>, buyers: List<Int>, trunk: Trunk, saw: Saw }
 
 fn diameter_mm(trunk: Trunk, at_cm: Int) -> F64 {
   below = trunk.diameters.last_where(d => d.at_cm <= at_cm) else panic("the butt is measured")
@@ -48,62 +17,88 @@ fn diameter_mm(trunk: Trunk, at_cm: Int) -> F64 {
   F64(below.mm) + change
 }
 
-// Returns the cents that the mill pays for the wood between two positions, if it takes it.
-fn Mill.pays(self, trunk: Trunk, from_cm: Int, to_cm: Int) -> Int? {
-  (length_cm, thin, thick) = try @rows.first_where(row => row.0 + @allowance_cm == to_cm - from_cm)
+fn is_over(size: Int, limit: Int?) -> Bool { limit is some(most) and size > most }
+
+fn takes(grade: Grade, trunk: Trunk, from_cm: Int, to_cm: Int) -> Bool {
   for at_cm in from_cm..=to_cm {
     mm = diameter_mm(trunk, at_cm)
-    if not F64(10 * @thinnest_cm) <= mm <= F64(10 * @thickest_cm) { return none }
+    if mm < F64(10 * grade.thinnest_cm) { return false }
+    if grade.thickest_cm is some(cm) and mm > F64(10 * cm) { return false }
   }
 
-  for defect in trunk.defects {
+  not trunk.defects.any(defect => {
     limit = match defect.kind {
-      :knot => @knots
-      :rot => @rot
-      :bend => @bend
+      :knot => grade.knots
+      :rot => grade.rot
+      :bend => grade.bend
     }
 
-    if max(from_cm, defect.from_cm) < min(to_cm, defect.to_cm) and defect.size > limit {
-      return none
-    }
-  }
-
-  middle_cm = (diameter_mm(trunk, from_cm + length_cm / 2) / 10.0).floor()
-  euros = if middle_cm < F64(@thick_from_cm) { thin } else { thick }
-  if euros == 0 { return none }
-  liters = (pi / 4.0 * middle_cm * middle_cm * F64(length_cm) / 1000.0).round()
-  (liters * F64(euros) / 10.0).round().to_int()
+    max(from_cm, defect.from_cm) < min(to_cm, defect.to_cm) and is_over(defect.size, limit)
+  })
 }
 
-// Returns the most that any logs are worth, if none begins below `free_cm`.
-fn Case.most_cents(self, free_cm: Int) -> Int {
-  var most = 0
-  for from_cm in free_cm..@trunk.length_cm {
-    if from_cm % @saw.grid_cm != 0 { continue }
-    for to_cm in from_cm + 1..=@trunk.length_cm {
-      offers = @buyers.filter_map(mill => @mills[mill].pays(@trunk, from_cm, to_cm))
-      if offers.max() is some(cents) { most = max(most, cents + @most_cents(to_cm + @saw.kerf_cm)) }
+fn whole(number: F64) -> Int { number.to_int() else panic("the model's numbers are small") }
+
+// Returns the log that a row of a mill's grade would buy at `from_cm`, if it would buy one.
+fn Case.log_at(self, from_cm: Int, mill: Int, index: Int, row: Int) -> Log? {
+  grade = @mills[mill].grades[index]
+  length_cm = grade.rows[row].length_cm
+  to_cm = from_cm + length_cm + grade.allowance_cm
+  if to_cm > @trunk.length_cm or not takes(grade, @trunk, from_cm, to_cm) { return none }
+
+  middle_cm = whole((diameter_mm(@trunk, from_cm + length_cm / 2) / 10.0).floor())
+  column =
+    try grade.columns.find_where(c => c.from_cm <= middle_cm and not is_over(middle_cm, c.to_cm))
+  price_cents = try grade.rows[row].cents[column]
+  liters = whole((pi / 4.0 * F64(middle_cm * middle_cm * length_cm) / 1000.0).round())
+  Log {
+    from_cm,
+    to_cm,
+    mill,
+    grade: @mills[..mill].sum(earlier => earlier.grades.size) + index,
+    sold_length_cm: length_cm,
+    middle_cm,
+    liters,
+    price_cents,
+    value_cents: whole((F64(liters * price_cents) / 1000.0).round()),
+  }
+}
+
+// Returns every log that could be sold, in the order in which NOTES.md says that they win a tie.
+fn Case.saleable_logs(self) -> List<Log> {
+  var logs = List<Log>()
+  for from_cm in 0..@trunk.length_cm {
+    for mill in 0..@mills.size {
+      if from_cm % @saw.grid_cm != 0 or not @buyers.has(mill) { continue }
+      for index, grade in @mills[mill].grades {
+        for row in 0..grade.rows.size {
+          if @log_at(from_cm, mill, index, row) is some(log) { logs.push(log) }
+        }
+      }
     }
   }
 
-  most
+  // Of logs from the same wood, only the first of the dearest can be in the best plan.
+  logs.filter(log => {
+    same_wood = logs.filter(other => other.from_cm == log.from_cm and other.to_cm == log.to_cm)
+    log == same_wood.first_where(
+      other => same_wood.all(third => third.value_cents <= other.value_cents)
+    )
+  })
 }
 
-// The numbers come from small ranges, so that they often tie with a limit.
-fn draw_mill(edit rng: Rng) -> Mill {
-  short_cm = 1 + rng.below(3)
-  Mill {
-    thinnest_cm: 96 + rng.below(6),
-    thickest_cm: 103 + rng.below(6),
-    knots: rng.below(3),
-    rot: rng.below(3),
-    bend: rng.below(3),
-    allowance_cm: rng.below(2),
-    thick_from_cm: 100 + rng.below(5),
-    rows: [short_cm, short_cm + 1 + rng.below(4)].map(
-      cm => (cm, 35 * rng.below(5), 35 * rng.below(5))
-    ),
+fn cents_for(logs: [Log]) -> Int { logs.sum(log => log.value_cents) }
+
+// Tries each log that begins at `free_cm` or above as the first one.
+fn best_of(logs: [Log], free_cm: Int, kerf_cm: Int) -> List<Log> {
+  var best = List<Log>()
+  for log in logs {
+    if log.from_cm < free_cm { continue }
+    plan = [log] + best_of(logs, log.to_cm + kerf_cm, kerf_cm)
+    if best.is_empty() or cents_for(plan) > cents_for(best) { best = plan }
   }
+
+  best
 }
 
 fn draw_trunk(edit rng: Rng) -> Trunk {
@@ -126,8 +121,10 @@ fn draw_trunk(edit rng: Rng) -> Trunk {
 
 fn draw_case(seed: u64) -> Case {
   var rng = random.new(seed)
+  mills = List.filled_by(3, number => draw_mill(edit rng, number))
   Case {
-    mills: List.filled_by(3, _ => draw_mill(edit rng)),
+    mills,
+    lists: mills.map(mill => mill.price_list(edit rng)),
     buyers: List.filled_by(1 + rng.below(4), _ => rng.below(3)),
     trunk: draw_trunk(edit rng),
     saw: Saw { grid_cm: 1 + rng.below(3), kerf_cm: rng.below(3) },
@@ -137,17 +134,16 @@ fn draw_case(seed: u64) -> Case {
 // Checks the library's plan against the model, and returns how many logs it has.
 fn compare(case: Case) -> Int {
   var market = Market.new()
-  for mill in case.mills { _ = market.add_price_list(mill.price_list()) }
+  for list in case.lists { _ = market.add_price_list(list) }
   plan = market.best_plan(case.trunk, case.saw, case.buyers)
 
-  expect plan.value_cents == case.most_cents(0)
-  expect plan.value_cents == plan.logs.sum(log => log.value_cents)
-  for i, log in plan.logs {
-    expect case.buyers.has(log.mill) and log.from_cm % case.saw.grid_cm == 0
-    expect case.mills[log.mill].pays(case.trunk, log.from_cm, log.to_cm) == log.value_cents
-    if i > 0 {
-      expect log.from_cm - plan.logs[i - 1].to_cm >= case.saw.kerf_cm
-    }
+  expect plan.logs == best_of(case.saleable_logs(), 0, case.saw.kerf_cm)
+  expect plan.value_cents == cents_for(plan.logs)
+
+  grades = case.mills.flat_map(mill => mill.grades)
+  for log in plan.logs {
+    expect market.mill_name(log.mill) == case.mills[log.mill].name
+    expect market.grade_name(log.grade) == grades[log.grade].name
   }
 
   for at_cm in 0..case.trunk.length_cm {
@@ -158,7 +154,7 @@ fn compare(case: Case) -> Int {
   plan.logs.size
 }
 
-test "a plan is valid, and worth as much as the best of all plans" (seed: u64) {
+test "a plan has just the logs of the best of all plans, even in a tie" (seed: u64) {
   _ = compare(draw_case(seed))
 }
 
