@@ -71,6 +71,16 @@ export fn Market.best_plan(self, trunk: Trunk, saw: Saw, buyers: [Int]) -> Plan 
       and 0 <= saw.kerf_cm <= max_length_cm
       and every mill in buyers { 0 <= mill < @mill_names.size })
 
+  // A refusal names something that really is wrong.
+  claim if fails refusal {
+    match refusal {
+      :bad_trunk(bad) => trunk.has_mistake(bad)
+      :grid_out_of_range => not 1 <= saw.grid_cm <= max_length_cm
+      :kerf_out_of_range => not 0 <= saw.kerf_cm <= max_length_cm
+      :unknown_buyer(i) => i < buyers.size and not 0 <= buyers[i] < @mill_names.size
+    }
+  }
+
   // Logs, saw cuts and waste add up exactly to the trunk's length.
   claim if succeeds {
     add_up(result.pieces, trunk.length_cm)

@@ -74,6 +74,7 @@ fn Flaws.include(edit self, defect: Defect) {
 pub fn Profile.of(trunk: Trunk) -> Profile fails BadTrunk {
   claim succeeds == trunk.is_well_measured()
   claim if succeeds { result.trunk == trunk }
+  claim if fails bad { trunk.has_mistake(bad) }
 
   trunk.check()
   Profile {

@@ -62,6 +62,23 @@ pub spec fn Trunk.is_well_measured(self) -> Bool {
     }
 }
 
+// The measurement that `bad` names is wrong in the way that it says.
+pub spec fn Trunk.has_mistake(self, bad: BadTrunk) -> Bool {
+  match bad {
+    :length_out_of_range => not 1 <= @length_cm <= max_length_cm
+    :butt_not_measured => @diameters.size == 0 or @diameters[0].at_cm != 0
+    :tip_not_measured => @diameters.size == 0 or @diameters[@diameters.size - 1].at_cm != @length_cm
+    :diameter_out_of_order(i) =>
+      0 < i < @diameters.size and @diameters[i].at_cm <= @diameters[i - 1].at_cm
+    :diameter_out_of_range(i) =>
+      i < @diameters.size and not 0 <= @diameters[i].mm <= max_diameter_mm
+    :defect_misplaced(i) =>
+      @defects.get(i) is some(defect) and not 0 <= defect.from_cm < defect.to_cm <= @length_cm
+    :defect_out_of_range(i) =>
+      @defects.get(i) is some(defect) and not 0 <= defect.size <= defect.kind.max_size
+  }
+}
+
 // The diameter at a position in millimeters, rounded down and rounded up.
 pub spec fn Trunk.diameter_at(self, at_cm: Int) -> (Int, Int) {
   opaque
@@ -77,6 +94,7 @@ pub spec fn Trunk.diameter_at(self, at_cm: Int) -> (Int, Int) {
 // Fails at the first measurement that can't be right.
 pub fn Trunk.check(self) fails BadTrunk {
   claim succeeds == @is_well_measured()
+  claim if fails bad { @has_mistake(bad) }
 
   if not 1 <= @length_cm <= max_length_cm { fail :length_out_of_range }
   if @diameters.first()?.at_cm != 0 { fail :butt_not_measured }

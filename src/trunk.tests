@@ -28,6 +28,10 @@ test "a defect has to cover some of the trunk, and nothing else" {
   expect cone(900, 400, 200, defects).check() fails :defect_misplaced(1)
 }
 
+test "a knot may be 20 m across, rot 100 % and bend 1000 mm/m" {
+  expect DefectKind.all.map(kind => kind.max_size) == [20_000, 100, 1_000]
+}
+
 test "a defect of an impossible size is refused" {
   kind = each(DefectKind.all)
   defects = [defect(kind, 0, 5, each(-1, kind.max_size + 1))]
