@@ -2,6 +2,9 @@
 
 import ./grade { Grade, Limits, Price, Row }
 import ./list_lines { BadPriceList, Keyword, Line, read_lines }
+import ./list_rules {
+  amount_in, cents_in, is_bad_number, is_price, is_upper_limit, largest_of, number_in, unit_of,
+}
 import ./profile { Flaws }
 import ./trunk { DefectKind }
 import ./units { DiameterCm, LengthCm, PriceCents, max_diameter_cm, max_length_cm }
@@ -35,6 +38,8 @@ type Section { heading: Line, lines: List<Line> }
 
 // No line has a default, so that a limit that was forgotten doesn't let any wood through.
 fn Section.only(self, keyword: Keyword) -> Line fails BadPriceList {
+  claim if succeeds { result.keyword == keyword }
+
   match @lines.filter(line => line.keyword == keyword) {
     [] => fail @heading.failure(:missing(keyword))
     [line] => line
@@ -74,16 +79,36 @@ fn read_limits(section: Section) -> Limits fails BadPriceList {
 }
 
 fn read_upper_limit(line: Line, unit: Str, largest: Int) -> Int fails BadPriceList {
+  proved require unit == unit_of(line.keyword) and largest == largest_of(line.keyword)
+  proved require is_upper_limit(line.keyword)
+  claim if succeeds { amount_in(line) == result and result <= largest }
+  claim if fails bad {
+    bad.line == line.number and is_bad_number(amount_in(line), line, bad.mistake)
+  }
+
   if line.rest == "any" { largest } else { read_amount(line, unit, largest) }
 }
 
 // The unit has to be written, since a list mixes centimeters with millimeters.
 fn read_amount(line: Line, unit: Str, largest: Int) -> Int fails BadPriceList {
+  proved require unit == unit_of(line.keyword) and largest == largest_of(line.keyword)
+  proved require not (is_upper_limit(line.keyword) and line.rest == "any")
+  claim if succeeds { amount_in(line) == result and result <= largest }
+  claim if fails bad {
+    bad.line == line.number and is_bad_number(amount_in(line), line, bad.mistake)
+  }
+
   digits = line.rest.strip_suffix(unit) else fail line.failure(:malformed(line.keyword))
   read_number(line, digits, largest)
 }
 
 fn read_number(line: Line, digits: Str, largest: Int) -> Int fails BadPriceList {
+  proved require largest == largest_of(line.keyword)
+  claim if succeeds { number_in(digits) == result and result <= largest }
+  claim if fails bad {
+    bad.line == line.number and is_bad_number(number_in(digits), line, bad.mistake)
+  }
+
   number = digits.trim().bytes.parse_size_clamped() else fail line.failure(:malformed(line.keyword))
   if number > largest { fail line.failure(:out_of_range(line.keyword)) }
   number
@@ -109,6 +134,8 @@ fn read_rows(section: Section) -> List<Row> fails BadPriceList {
 type Column { thinnest_cm: DiameterCm, thickest_cm: DiameterCm }
 
 fn read_columns(line: Line) -> List<Column> fails BadPriceList {
+  proved require line.keyword == :middle
+
   var columns = List<Column>()
   for word in line.rest.words() {
     column = read_column(line, word)
@@ -126,6 +153,8 @@ fn read_columns(line: Line) -> List<Column> fails BadPriceList {
 
 // Reads "20-24" or "30+".
 fn read_column(line: Line, word: Str) -> Column fails BadPriceList {
+  proved require line.keyword == :middle
+
   if word.strip_suffix("+") is some(digits) {
     return Column {
       thinnest_cm: read_number(line, digits, max_diameter_cm),
@@ -141,6 +170,8 @@ fn read_column(line: Line, word: Str) -> Column fails BadPriceList {
 }
 
 fn read_row(line: Line, columns: [Column]) -> Row fails BadPriceList {
+  proved require line.keyword == :length
+
   (digits, some(rest)) = line.rest.cut_text("cm") else fail line.failure(:malformed(:length))
   length_cm: LengthCm = read_number(line, digits, max_length_cm)
   if length_cm == 0 { fail line.failure(:out_of_range(:length)) }
@@ -160,6 +191,9 @@ fn read_row(line: Line, columns: [Column]) -> Row fails BadPriceList {
 
 // It takes at most two decimals, so that "1.200" for a veneer log isn't read as 1.20 euros.
 fn parse_price(cell: Str) -> PriceCents? {
+  claim (result is not none) == is_price(cell)
+  claim if result is some(cents) { cents_in(cell) == cents }
+
   (euros, decimals) = cell.cut(if cell.has(',') { ',' } else { '.' })
   digits = decimals else "00"
   if not 1 <= digits.size <= 2 or euros.is_empty() { return none }
