@@ -2,6 +2,7 @@
 // `price_list.compile` are made of these, and none of them ever runs. They share no unit, range or
 // helper with the code that they judge.
 
+import ./grade { Price, Row }
 import ./list_lines { BadPriceList, Keyword, Line, Mistake }
 
 // Reads decimal digits, with nothing around them.
@@ -63,8 +64,87 @@ pub spec fn amount_in(line: Line) -> Int? {
   number_in(try line.rest.bytes.strip_suffix(unit_of(line.keyword)))
 }
 
+// A column's thinnest and thickest diameters. Each is none if it can't be read.
+pub spec data Ends { thinnest_cm: Int?, thickest_cm: Int? }
+
+// Reads "20-24" or "30+".
+pub spec fn ends_in(word: [u8]) -> Ends {
+  if word.strip_suffix("+") is some(digits) {
+    return Ends { thinnest_cm: number_in(digits), thickest_cm: largest_of(:middle) }
+  }
+
+  (thinnest, some(thickest)) = word.cut('-')
+    else return Ends { thinnest_cm: none, thickest_cm: none }
+  Ends { thinnest_cm: number_in(thinnest), thickest_cm: number_in(thickest) }
+}
+
+pub spec fn columns_in(middle: Line) -> [Ends] {
+  middle.rest.word_list().map(word => ends_in(word))
+}
+
+// Reads the part of a `length` line that's before its unit.
+pub spec fn length_in(line: Line) -> Int? {
+  at = first_split_index(line.rest, unit_of(:length), 0)
+  if at < 0 { none } else { number_in(line.rest.bytes[..at]) }
+}
+
+// The words of a `length` line that are after its unit.
+pub spec fn cells_in(line: Line) -> [List<u8>] {
+  at = first_split_index(line.rest, unit_of(:length), 0)
+  if at < 0 { [] } else { line.rest.bytes[at + unit_of(:length).size..].word_list() }
+}
+
+// The row has the line's length, and a price for just those columns that the line gives one for.
+pub spec fn is_row_of(row: Row, line: Line, columns: [Ends]) -> Bool {
+  cells = cells_in(line)
+  length_in(line) == row.length_cm and cells.size == columns.size and every price: Price {
+    row.prices.has(price) == any i in 0..cells.size { is_price_of(price, columns[i], cells[i]) }
+  }
+}
+
+pub spec fn is_price_of(price: Price, column: Ends, cell: [u8]) -> Bool {
+  column.thinnest_cm == price.thinnest_cm
+    and column.thickest_cm == price.thickest_cm
+    and cents_in(cell) == price.cents
+}
+
 // `number` was read from this line, and either isn't a number or is too large.
 pub spec fn is_bad_number(number: Int?, line: Line, mistake: Mistake) -> Bool {
   value = number else return mistake == :malformed(line.keyword)
   value > largest_of(line.keyword) and mistake == :out_of_range(line.keyword)
+}
+
+pub spec fn is_below(a: Int?, b: Int?) -> Bool { a is some(x) and b is some(y) and x < y }
+
+// No column ends before it begins, and each begins above the end of every earlier one.
+pub spec fn are_in_order(columns: [Ends]) -> Bool {
+  every i, column in columns {
+    not is_below(column.thickest_cm, column.thinnest_cm)
+      and every j in 0..i { is_below(columns[j].thickest_cm, column.thinnest_cm) }
+  }
+}
+
+// The line has this mistake, whatever the other lines say.
+pub spec fn has_own_mistake(line: Line, mistake: Mistake) -> Bool {
+  match line.keyword {
+    :mill | :grade => mistake == :malformed(line.keyword) and line.rest.size == 0
+    :thinnest | :thickest | :knots | :rot | :bend | :allowance =>
+      is_bad_number(amount_in(line), line, mistake)
+    :middle => (mistake == :malformed(:middle) and columns_in(line).size == 0)
+      or (mistake == :columns_out_of_order and not are_in_order(columns_in(line)))
+      or any column in columns_in(line) { is_bad_column(column, line, mistake) }
+    :length => is_bad_number(length_in(line), line, mistake)
+      or (mistake == :out_of_range(:length) and length_in(line) == 0)
+      or (mistake == :bad_price
+        and any cell in cells_in(line) { cell != "-" and not is_price(cell) })
+  }
+}
+
+pub spec fn is_bad_column(column: Ends, line: Line, mistake: Mistake) -> Bool {
+  is_bad_number(column.thinnest_cm, line, mistake)
+    or is_bad_number(column.thickest_cm, line, mistake)
+}
+
+pub spec fn is_well_written(line: Line) -> Bool {
+  every mistake: Mistake { not has_own_mistake(line, mistake) }
 }

@@ -3,7 +3,9 @@
 import ./grade { Grade, Limits, Price, Row }
 import ./list_lines { BadPriceList, Keyword, Line, read_lines }
 import ./list_rules {
-  amount_in, cents_in, is_bad_number, is_price, is_upper_limit, largest_of, number_in, unit_of,
+  Ends, are_in_order, cells_in, columns_in, ends_in, has_own_mistake, is_bad_column, is_price_of,
+  is_row_of, is_well_written, length_in, amount_in, cents_in, is_bad_number, is_price,
+  is_upper_limit, largest_of, number_in, unit_of,
 }
 import ./profile { Flaws }
 import ./trunk { DefectKind }
@@ -133,11 +135,33 @@ fn read_rows(section: Section) -> List<Row> fails BadPriceList {
 
 type Column { thinnest_cm: DiameterCm, thickest_cm: DiameterCm }
 
+spec fn ends_of(columns: [Column]) -> [Ends] { columns.map(column => column.ends()) }
+
+spec fn Column.ends(self) -> Ends {
+  Ends { thinnest_cm: @thinnest_cm, thickest_cm: @thickest_cm }
+}
+
 fn read_columns(line: Line) -> List<Column> fails BadPriceList {
   proved require line.keyword == :middle
+  claim if succeeds {
+    ends_of(result) == columns_in(line) and is_well_written(line)
+  }
+
+  claim if fails bad {
+    bad.line == line.number and has_own_mistake(line, bad.mistake)
+  }
 
   var columns = List<Column>()
   for word in line.rest.words() {
+    invariant columns.size + _rest.remaining().size == columns_in(line).size
+    invariant _rest.remaining() == line.rest.word_list()[columns.size..]
+    invariant every i, column in columns { column.ends() == columns_in(line)[i] }
+    invariant every i, column in columns {
+      column.thinnest_cm <= column.thickest_cm
+        and every j in 0..i { columns[j].thickest_cm < column.thinnest_cm }
+    }
+
+    prove ends_in(word) == columns_in(line)[columns.size]
     column = read_column(line, word)
     overlaps = columns.last() is some(before) and column.thinnest_cm <= before.thickest_cm
     if overlaps or column.thickest_cm < column.thinnest_cm {
@@ -154,6 +178,10 @@ fn read_columns(line: Line) -> List<Column> fails BadPriceList {
 // Reads "20-24" or "30+".
 fn read_column(line: Line, word: Str) -> Column fails BadPriceList {
   proved require line.keyword == :middle
+  claim if succeeds { result.ends() == ends_in(word) }
+  claim if fails bad {
+    bad.line == line.number and is_bad_column(ends_in(word), line, bad.mistake)
+  }
 
   if word.strip_suffix("+") is some(digits) {
     return Column {
@@ -171,6 +199,15 @@ fn read_column(line: Line, word: Str) -> Column fails BadPriceList {
 
 fn read_row(line: Line, columns: [Column]) -> Row fails BadPriceList {
   proved require line.keyword == :length
+  claim if succeeds {
+    is_row_of(result, line, ends_of(columns)) and is_well_written(line)
+  }
+
+  claim if fails bad {
+    bad.line == line.number
+      and (has_own_mistake(line, bad.mistake)
+        or (bad.mistake == :wrong_price_count and cells_in(line).size != columns.size))
+  }
 
   (digits, some(rest)) = line.rest.cut_text("cm") else fail line.failure(:malformed(:length))
   length_cm: LengthCm = read_number(line, digits, max_length_cm)
@@ -180,7 +217,13 @@ fn read_row(line: Line, columns: [Column]) -> Row fails BadPriceList {
   if cells.size != columns.size { fail line.failure(:wrong_price_count) }
 
   var prices = List<Price>()
+  prove cells == cells_in(line)
   for i, column in columns {
+    invariant every j in 0..i { cells[j] == "-" or is_price(cells[j]) }
+    invariant every price: Price {
+      prices.has(price) == any j in 0..i { is_price_of(price, columns[j].ends(), cells[j]) }
+    }
+
     if cells[i] == "-" { continue }
     cents = parse_price(cells[i]) else fail line.failure(:bad_price)
     prices.push(Price { thinnest_cm: column.thinnest_cm, thickest_cm: column.thickest_cm, cents })
