@@ -2,7 +2,7 @@
 // `price_list.compile` are made of these, and none of them ever runs. They share no unit, range or
 // helper with the code that they judge.
 
-import ./grade { Price, Row }
+import ./grade { Grade, Limits, Price, Row }
 import ./list_lines { BadPriceList, Keyword, Line, Mistake }
 
 // Reads decimal digits, with nothing around them.
@@ -108,6 +108,42 @@ pub spec fn is_price_of(price: Price, column: Ends, cell: [u8]) -> Bool {
     and cents_in(cell) == price.cents
 }
 
+// A grade's body is the lines from its `grade` line, which is its heading, to the next one.
+pub spec fn lines_with(body: [Line], keyword: Keyword) -> [Line] {
+  body.filter(line => line.keyword == keyword)
+}
+
+// The amount on the one line that has this keyword.
+pub spec fn stated(body: [Line], keyword: Keyword) -> Int? {
+  [line] = lines_with(body, keyword) else return none
+  amount_in(line)
+}
+
+pub spec fn are_limits_of(limits: Limits, body: [Line]) -> Bool {
+  stated(body, :thinnest) is some(thinnest_cm)
+    and stated(body, :thickest) is some(thickest_cm)
+    and limits.thinnest_mm == 10 * thinnest_cm
+    and limits.thickest_mm == 10 * thickest_cm
+    and stated(body, :knots) == limits.flaws.knot_mm
+    and stated(body, :rot) == limits.flaws.rot_percent
+    and stated(body, :bend) == limits.flaws.bend_mm_per_m
+}
+
+// There's a row for each `length` line, in the same order, which is what settles a tie.
+pub spec fn are_rows_of(rows: [Row], body: [Line]) -> Bool {
+  [middle] = lines_with(body, :middle) else return false
+  lengths = lines_with(body, :length)
+  rows.size == lengths.size
+    and every i, row in rows { is_row_of(row, lengths[i], columns_in(middle)) }
+}
+
+pub spec fn is_grade_of(grade: Grade, heading: Line, body: [Line]) -> Bool {
+  grade.name == heading.rest
+    and are_limits_of(grade.limits, body)
+    and stated(body, :allowance) == grade.allowance_cm
+    and are_rows_of(grade.rows, body)
+}
+
 // `number` was read from this line, and either isn't a number or is too large.
 pub spec fn is_bad_number(number: Int?, line: Line, mistake: Mistake) -> Bool {
   value = number else return mistake == :malformed(line.keyword)
@@ -147,4 +183,35 @@ pub spec fn is_bad_column(column: Ends, line: Line, mistake: Mistake) -> Bool {
 
 pub spec fn is_well_written(line: Line) -> Bool {
   every mistake: Mistake { not has_own_mistake(line, mistake) }
+}
+
+// The line is a second one with its keyword, or for a `length` line, a second one with its length.
+pub spec fn is_repeat(body: [Line], keyword: Keyword, number: Int) -> Bool {
+  lines = lines_with(body, keyword)
+  any i, line in lines {
+    line.number == number
+      and any j in 0..i { keyword != :length or length_in(lines[j]) == length_in(line) }
+  }
+}
+
+// One of the grade's lines has this mistake. A line that's missing is reported at the heading.
+pub spec fn grade_has_mistake(heading: Line, body: [Line], bad: BadPriceList) -> Bool {
+  match bad.mistake {
+    :missing(:mill) | :missing(:grade) | :not_utf8 | :unknown_keyword => false
+    :missing(keyword) => bad.line == heading.number and lines_with(body, keyword).size == 0
+    :repeated(keyword) => is_repeat(body, keyword, bad.line)
+    :limits_crossed => any line in lines_with(body, :thickest) {
+      bad.line == line.number and is_below(amount_in(line), stated(body, :thinnest))
+    }
+    :wrong_price_count => lines_with(body, :middle) is [middle]
+      and any line in lines_with(body, :length) {
+        bad.line == line.number and cells_in(line).size != columns_in(middle).size
+      }
+    :malformed(_) | :out_of_range(_) | :columns_out_of_order | :bad_price => (bad.line
+          == heading.number
+        and has_own_mistake(heading, bad.mistake))
+      or any line in body {
+        bad.line == line.number and has_own_mistake(line, bad.mistake)
+      }
+  }
 }

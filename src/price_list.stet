@@ -3,11 +3,13 @@
 import ./grade { Grade, Limits, Price, Row }
 import ./list_lines { BadPriceList, Keyword, Line, read_lines }
 import ./list_rules {
-  Ends, are_in_order, cells_in, columns_in, ends_in, has_own_mistake, is_bad_column, is_price_of,
-  is_row_of, is_well_written, length_in, amount_in, cents_in, is_bad_number, is_price,
-  is_upper_limit, largest_of, number_in, unit_of,
+  Ends, amount_in, are_limits_of, are_rows_of, cells_in, cents_in, columns_in, ends_in,
+  grade_has_mistake, has_own_mistake, is_bad_column, is_bad_number, is_grade_of, is_price,
+  is_price_of, is_row_of, is_upper_limit, is_well_written, largest_of, lines_with, number_in,
+  unit_of,
 }
 import ./profile { Flaws }
+import ./rules { are_disjoint, are_unambiguous }
 import ./trunk { DefectKind }
 import ./units { DiameterCm, LengthCm, PriceCents, max_diameter_cm, max_length_cm }
 
@@ -38,9 +40,23 @@ pub fn compile(text: [u8], mill: Size) -> PriceList fails BadPriceList {
 // A `grade` line, and the lines from there to the next one.
 type Section { heading: Line, lines: List<Line> }
 
+spec fn Section.has_mistake(self, bad: BadPriceList) -> Bool {
+  grade_has_mistake(@heading, @lines, bad)
+}
+
+// The section has one line with this keyword, and it's well written.
+spec fn Section.has_good(self, keyword: Keyword) -> Bool {
+  lines_with(@lines, keyword) is [line] and is_well_written(line)
+}
+
 // No line has a default, so that a limit that was forgotten doesn't let any wood through.
 fn Section.only(self, keyword: Keyword) -> Line fails BadPriceList {
-  claim if succeeds { result.keyword == keyword }
+  proved require keyword is not :mill | :grade | :length
+  claim if succeeds {
+    lines_with(@lines, keyword) == [result] and result.keyword == keyword and @lines.has(result)
+  }
+
+  claim if fails bad { @has_mistake(bad) }
 
   match @lines.filter(line => line.keyword == keyword) {
     [] => fail @heading.failure(:missing(keyword))
@@ -50,6 +66,20 @@ fn Section.only(self, keyword: Keyword) -> Line fails BadPriceList {
 }
 
 fn read_grade(section: Section, mill: Size) -> Grade fails BadPriceList {
+  proved require section.heading.keyword == :grade
+  proved require every line in section.lines { line.keyword is not :mill | :grade }
+  claim if succeeds {
+    result.mill == mill
+      and is_grade_of(result, section.heading, section.lines)
+      and are_unambiguous(result.rows)
+  }
+
+  claim if succeeds {
+    every bad: BadPriceList { not section.has_mistake(bad) }
+  }
+
+  claim if fails bad { section.has_mistake(bad) }
+
   Grade {
     mill,
     name: read_name(section.heading),
@@ -65,6 +95,18 @@ fn read_name(line: Line) -> Text fails BadPriceList {
 }
 
 fn read_limits(section: Section) -> Limits fails BadPriceList {
+  claim if succeeds {
+    are_limits_of(result, section.lines) and result.thinnest_mm <= result.thickest_mm
+  }
+
+  claim if succeeds {
+    every keyword in [Keyword.thinnest, :thickest, :knots, :rot, :bend] {
+      section.has_good(keyword)
+    }
+  }
+
+  claim if fails bad { section.has_mistake(bad) }
+
   thinnest_cm = read_amount(section.only(:thinnest), "cm", max_diameter_cm)
   thickest_cm = read_upper_limit(section.only(:thickest), "cm", max_diameter_cm)
   if thickest_cm < thinnest_cm { fail section.only(:thickest).failure(:limits_crossed) }
@@ -117,10 +159,30 @@ fn read_number(line: Line, digits: Str, largest: Int) -> Int fails BadPriceList 
 }
 
 fn read_rows(section: Section) -> List<Row> fails BadPriceList {
+  claim if succeeds {
+    are_rows_of(result, section.lines) and result.size > 0 and are_unambiguous(result)
+  }
+
+  claim if succeeds {
+    section.has_good(:middle)
+      and every line in lines_with(section.lines, :length) { is_well_written(line) }
+  }
+
+  claim if fails bad { section.has_mistake(bad) }
+
   columns = read_columns(section.only(:middle))
   var rows = List<Row>()
-  for line in section.lines {
+  spec lengths = lines_with(section.lines, :length)
+  for at, line in section.lines {
+    invariant rows.size == lines_with(section.lines[..at], :length).size and are_unambiguous(rows)
+    invariant every i, row in rows {
+      i < lengths.size
+        and is_row_of(row, lengths[i], ends_of(columns))
+        and is_well_written(lengths[i])
+    }
+
     if line.keyword != :length { continue }
+    prove rows.size < lengths.size and lengths[rows.size] == line
     row = read_row(line, columns)
     if rows.any(earlier => earlier.length_cm == row.length_cm) {
       fail line.failure(:repeated(:length))
@@ -141,10 +203,17 @@ spec fn Column.ends(self) -> Ends {
   Ends { thinnest_cm: @thinnest_cm, thickest_cm: @thickest_cm }
 }
 
+spec fn are_rising(columns: [Column]) -> Bool {
+  every i, column in columns {
+    column.thinnest_cm <= column.thickest_cm
+      and every j in 0..i { columns[j].thickest_cm < column.thinnest_cm }
+  }
+}
+
 fn read_columns(line: Line) -> List<Column> fails BadPriceList {
   proved require line.keyword == :middle
   claim if succeeds {
-    ends_of(result) == columns_in(line) and is_well_written(line)
+    ends_of(result) == columns_in(line) and are_rising(result) and is_well_written(line)
   }
 
   claim if fails bad {
@@ -156,10 +225,7 @@ fn read_columns(line: Line) -> List<Column> fails BadPriceList {
     invariant columns.size + _rest.remaining().size == columns_in(line).size
     invariant _rest.remaining() == line.rest.word_list()[columns.size..]
     invariant every i, column in columns { column.ends() == columns_in(line)[i] }
-    invariant every i, column in columns {
-      column.thinnest_cm <= column.thickest_cm
-        and every j in 0..i { columns[j].thickest_cm < column.thinnest_cm }
-    }
+    invariant are_rising(columns)
 
     prove ends_in(word) == columns_in(line)[columns.size]
     column = read_column(line, word)
@@ -198,9 +264,11 @@ fn read_column(line: Line, word: Str) -> Column fails BadPriceList {
 }
 
 fn read_row(line: Line, columns: [Column]) -> Row fails BadPriceList {
-  proved require line.keyword == :length
+  proved require line.keyword == :length and are_rising(columns)
   claim if succeeds {
-    is_row_of(result, line, ends_of(columns)) and is_well_written(line)
+    is_row_of(result, line, ends_of(columns))
+      and are_disjoint(result.prices)
+      and is_well_written(line)
   }
 
   claim if fails bad {
@@ -220,6 +288,8 @@ fn read_row(line: Line, columns: [Column]) -> Row fails BadPriceList {
   prove cells == cells_in(line)
   for i, column in columns {
     invariant every j in 0..i { cells[j] == "-" or is_price(cells[j]) }
+    invariant are_disjoint(prices)
+      and every price in prices { i > 0 and price.thickest_cm <= columns[i - 1].thickest_cm }
     invariant every price: Price {
       prices.has(price) == any j in 0..i { is_price_of(price, columns[j].ends(), cells[j]) }
     }

@@ -1,7 +1,7 @@
 // Says what makes a plan right, in terms of the trunk as it was measured. The claims on
 // `Market.best_plan` are made of these, and none of them ever runs.
 
-import ./grade { Grade, Limits, Log, Row }
+import ./grade { Grade, Limits, Log, Price, Row }
 import ./layout { Piece }
 import ./scaling
 import ./trunk { Trunk }
@@ -30,6 +30,19 @@ pub spec fn is_priced_by(log: Log, row: Row, allowance_cm: Int, trunk: Trunk) ->
     and log.price_cents == price.cents
     and log.liters == scaling.volume(log.middle_cm, log.sold_length_cm)
     and log.value_cents == scaling.value(log.liters, log.price_cents)
+}
+
+// No log could have two prices: each length has one row, and a row's prices don't overlap.
+pub spec fn are_unambiguous(rows: [Row]) -> Bool {
+  every i, row in rows {
+    are_disjoint(row.prices) and every j in 0..i { rows[j].length_cm != row.length_cm }
+  }
+}
+
+pub spec fn are_disjoint(prices: [Price]) -> Bool {
+  every i, price in prices {
+    every j in 0..i { prices[j].thickest_cm < price.thinnest_cm }
+  }
 }
 
 // One of the buyers would take this log, and pay what it says.
