@@ -1,6 +1,8 @@
 // Splits a price list into lines that each begin with a keyword, and says what can be wrong with
 // one.
 
+import ./list_rules { all_lines, are_lines_of, is_line_of, is_unreadable, keyword_in }
+
 pub table Keyword | example: Str {
   mill            | "mill Sägewerk Huber"
   grade           | "grade Fichte B"
@@ -57,8 +59,20 @@ pub fn Line.failure(self, mistake: Mistake) -> BadPriceList {
 // Leaves out blank lines and comments. It takes bytes, so that a list in an older encoding gets a
 // message with a line number.
 pub fn read_lines(bytes: [u8]) -> List<Line> fails BadPriceList {
+  claim if succeeds { are_lines_of(result, all_lines(bytes)) }
+  claim if succeeds {
+    every bad: BadPriceList { not is_unreadable(all_lines(bytes), bad) }
+  }
+
+  claim if fails bad { is_unreadable(all_lines(bytes), bad) }
+
+  spec raws = all_lines(bytes)
   var lines = List<Line>()
   for index, raw in (bytes.strip_prefix("\u{feff}") else bytes).split('\n').list() {
+    invariant index <= raws.size and are_lines_of(lines, raws[..index])
+    invariant every i in 0..index { is_utf8(raws[i]) }
+
+    prove raws[index] == raw.trim()
     number = index + 1
     text = raw.trim().utf8() else fail BadPriceList { line: number, mistake: :not_utf8 }
     word = text.words().first() else continue
@@ -66,7 +80,10 @@ pub fn read_lines(bytes: [u8]) -> List<Line> fails BadPriceList {
 
     keyword = Keyword.from_name(word)
       else fail BadPriceList { line: number, mistake: :unknown_keyword }
+    prove keyword_in(raws[index]) == word.bytes and word == keyword.name
+    prove text.bytes.starts_with(word)
     lines.push(Line { number, keyword, rest: text.trim_prefix(word).trim() })
+    prove is_line_of(lines[lines.size - 1], raws[index])
   }
 
   lines

@@ -5,6 +5,35 @@
 import ./grade { Grade, Limits, Price, Row }
 import ./list_lines { BadPriceList, Keyword, Line, Mistake }
 
+// Every line of the text, without the spaces around it or a byte order mark.
+pub spec fn all_lines(text: [u8]) -> [List<u8>] {
+  (text.strip_prefix("\u{feff}") else text).parts('\n').map(raw => raw.trim())
+}
+
+// A line's first word, or none if it's blank or a comment.
+pub spec fn keyword_in(raw: [u8]) -> [u8]? {
+  word = try raw.word_list().first()
+  if word.starts_with("#") { none } else { word }
+}
+
+// `lines` are just those lines that aren't blank or comments, in order, each with its number.
+pub spec fn are_lines_of(lines: [Line], raws: [List<u8>]) -> Bool {
+  every i in 1..lines.size { lines[i - 1].number < lines[i].number }
+    and every line in lines {
+      raws.get(line.number - 1) is some(raw) and is_line_of(line, raw)
+    }
+    and every i, raw in raws {
+      keyword_in(raw) is none or any line in lines { line.number == i + 1 }
+    }
+}
+
+pub spec fn is_line_of(line: Line, raw: [u8]) -> Bool {
+  keyword_in(raw) is some(word)
+    and word == line.keyword.name
+    and raw.strip_prefix(word) is some(rest)
+    and line.rest == rest.trim()
+}
+
 // Reads decimal digits, with nothing around them.
 pub spec fn digits_in(text: [u8]) -> Int? {
   if text.size > 0 and every c in text { '0' <= c <= '9' } {
@@ -142,6 +171,17 @@ pub spec fn is_grade_of(grade: Grade, heading: Line, body: [Line]) -> Bool {
     and are_limits_of(grade.limits, body)
     and stated(body, :allowance) == grade.allowance_cm
     and are_rows_of(grade.rows, body)
+}
+
+// The line that `bad` names isn't UTF-8, or doesn't begin with a keyword.
+pub spec fn is_unreadable(raws: [List<u8>], bad: BadPriceList) -> Bool {
+  raw = raws.get(bad.line - 1) else return false
+  match bad.mistake {
+    :not_utf8 => not is_utf8(raw)
+    :unknown_keyword => keyword_in(raw) is some(word)
+      and every keyword: Keyword { word != keyword.name }
+    else => false
+  }
 }
 
 // `number` was read from this line, and either isn't a number or is too large.
