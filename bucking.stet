@@ -5,10 +5,11 @@ must not panic
 
 import ./src/grade { Grade, Log }
 import ./src/layout { Piece, pieces_around }
-import ./src/list_lines { BadPriceList }
+import ./src/list_lines { BadPriceList, read_lines }
+import ./src/list_rules { has_mistake, is_mill_of, is_valid }
 import ./src/price_list
 import ./src/profile { Profile }
-import ./src/rules { add_up, are_sawn, is_possible, show_logs, worth }
+import ./src/rules { add_up, are_sawn, are_unambiguous, is_possible, show_logs, worth }
 import ./src/search { Spacing, best_logs }
 import ./src/trunk { BadTrunk, Trunk }
 import ./src/units { max_length_cm }
@@ -16,6 +17,10 @@ import ./src/units { max_length_cm }
 // The mills' compiled price lists. Mills and grades are each numbered from 0, in the order in
 // which they were added.
 pub type Market { mill_names: List<Text>, grades: List<Grade> }
+  // Every grade has a mill, and never has two prices for the same log.
+  claim every grade in @grades {
+    grade.mill < @mill_names.size and are_unambiguous(grade.rows)
+  }
 
 // Logs begin at multiples of `grid_cm` from the butt. A cut turns `kerf_cm` of wood into sawdust.
 pub data Saw { grid_cm: Int, kerf_cm: Int }
@@ -35,6 +40,21 @@ export fn Market.new() -> Market { Market { mill_names: [], grades: [] } }
 
 // Compiles one mill's price list from UTF-8 text, and returns that mill's number.
 export fn Market.add_price_list(edit self, text: [u8]) -> Size fails BadPriceList {
+  claim terminates
+
+  // A refusal names a mistake that's really on that line. `read_lines` has claims of its own.
+  claim if read_lines(text) fails bad { fails bad }
+  claim if read_lines(text) returns lines {
+    if fails bad { has_mistake(lines, bad) }
+  }
+
+  // A list that's added has no mistake, and has the names, limits and prices that the mill wrote.
+  claim if read_lines(text) returns lines {
+    if succeeds {
+      is_valid(lines) and is_mill_of(@mill_names[result], @grades[(old @grades.size)..], lines)
+    }
+  }
+
   // A list that's refused changes nothing, and one that's added leaves the others as they were.
   claim if fails { identical(self, old self) }
   claim (old @mill_names).is_prefix_of(@mill_names) and (old @grades).is_prefix_of(@grades)
@@ -54,10 +74,18 @@ export fn Market.add_price_list(edit self, text: [u8]) -> Size fails BadPriceLis
 }
 
 // The name is borrowed until the market is changed or freed.
-export fn Market.mill_name(self, mill: Int) -> Str? { try @mill_names.get(mill) }
+export fn Market.mill_name(self, mill: Int) -> Str? {
+  claim result == @mill_names.get(mill)
+
+  try @mill_names.get(mill)
+}
 
 // The name is borrowed until the market is changed or freed.
-export fn Market.grade_name(self, grade: Int) -> Str? { (try @grades.get(grade)).name }
+export fn Market.grade_name(self, grade: Int) -> Str? {
+  claim result == @grades.get(grade)?.name
+
+  (try @grades.get(grade)).name
+}
 
 // Returns the most valuable way to cut a trunk for `buyers`, which are the numbers of the mills
 // that may have its logs.

@@ -137,9 +137,20 @@ pub spec fn is_price_of(price: Price, column: Ends, cell: [u8]) -> Bool {
     and cents_in(cell) == price.cents
 }
 
-// A grade's body is the lines from its `grade` line, which is its heading, to the next one.
-pub spec fn lines_with(body: [Line], keyword: Keyword) -> [Line] {
-  body.filter(line => line.keyword == keyword)
+pub spec fn lines_with(lines: [Line], keyword: Keyword) -> [Line] {
+  lines.filter(line => line.keyword == keyword)
+}
+
+// Each grade has a heading, which is its `grade` line, and a body that goes up to the next heading.
+pub spec fn headings_in(lines: [Line]) -> [Line] { lines_with(lines, :grade) }
+
+pub spec fn split_at_headings(lines: [Line]) -> [List<Line>] {
+  lines.split_where(line => line.keyword == :grade)
+}
+
+pub spec fn body_in(lines: [Line], grade: Int) -> [Line] {
+  opaque
+  split_at_headings(lines).get(grade + 1) else []
 }
 
 // The amount on the one line that has this keyword.
@@ -171,6 +182,14 @@ pub spec fn is_grade_of(grade: Grade, heading: Line, body: [Line]) -> Bool {
     and are_limits_of(grade.limits, body)
     and stated(body, :allowance) == grade.allowance_cm
     and are_rows_of(grade.rows, body)
+}
+
+// The mill has the name and the grades that the list gives, in the same order.
+pub spec fn is_mill_of(name: [u8], grades: [Grade], lines: [Line]) -> Bool {
+  lines.size > 0
+    and name == lines[0].rest
+    and grades.size == headings_in(lines).size
+    and every n, grade in grades { is_grade_of(grade, headings_in(lines)[n], body_in(lines, n)) }
 }
 
 // The line that `bad` names isn't UTF-8, or doesn't begin with a keyword.
@@ -254,4 +273,25 @@ pub spec fn grade_has_mistake(heading: Line, body: [Line], bad: BadPriceList) ->
         bad.line == line.number and has_own_mistake(line, bad.mistake)
       }
   }
+}
+
+// The line that `bad` names has that mistake. A list is valid if this holds for no `bad`.
+pub spec fn has_mistake(lines: [Line], bad: BadPriceList) -> Bool {
+  title = lines.first() else return bad.line == 1 and bad.mistake == :missing(:mill)
+  match bad.mistake {
+    :missing(:mill) => bad.line == title.number and title.keyword != :mill
+    :malformed(:mill) => bad.line == title.number and has_own_mistake(title, bad.mistake)
+    :repeated(:mill) => any line in lines[1..] { bad.line == line.number and line.keyword == :mill }
+    :missing(:grade) => {
+      second = lines.get(1) else return bad.line == title.number
+      bad.line == second.number and second.keyword != :grade
+    }
+    else => any n, heading in headings_in(lines) {
+      grade_has_mistake(heading, body_in(lines, n), bad)
+    }
+  }
+}
+
+pub spec fn is_valid(lines: [Line]) -> Bool {
+  every bad: BadPriceList { not has_mistake(lines, bad) }
 }

@@ -1,12 +1,14 @@
 // Compiles the text of one mill's price list into its grades. README.md describes the format.
 
+part proofs/price_list
+
 import ./grade { Grade, Limits, Price, Row }
 import ./list_lines { BadPriceList, Keyword, Line, read_lines }
 import ./list_rules {
-  Ends, amount_in, are_limits_of, are_rows_of, cells_in, cents_in, columns_in, ends_in,
-  grade_has_mistake, has_own_mistake, is_bad_column, is_bad_number, is_grade_of, is_price,
-  is_price_of, is_row_of, is_upper_limit, is_well_written, largest_of, lines_with, number_in,
-  unit_of,
+  Ends, amount_in, are_limits_of, are_rows_of, body_in, cells_in, cents_in, columns_in, ends_in,
+  grade_has_mistake, has_mistake, has_own_mistake, headings_in, is_bad_column, is_bad_number,
+  is_grade_of, is_mill_of, is_price, is_price_of, is_row_of, is_upper_limit, is_valid,
+  is_well_written, largest_of, lines_with, number_in, split_at_headings, unit_of,
 }
 import ./profile { Flaws }
 import ./rules { are_disjoint, are_unambiguous }
@@ -17,13 +19,40 @@ pub data PriceList { mill_name: Text, grades: List<Grade> }
 
 // Its grades are marked as belonging to the mill with this number.
 pub fn compile(text: [u8], mill: Size) -> PriceList fails BadPriceList {
+  claim terminates
+  claim if read_lines(text) fails bad { fails bad }
+  claim if read_lines(text) returns lines {
+    if succeeds {
+      is_valid(lines) and is_mill_of(result.mill_name, result.grades, lines)
+    }
+  }
+
+  claim if read_lines(text) returns lines {
+    if fails bad { has_mistake(lines, bad) }
+  }
+
+  claim if succeeds {
+    every grade in result.grades { grade.mill == mill and are_unambiguous(grade.rows) }
+  }
+
   lines = read_lines(text)
   title = lines.first() else fail BadPriceList { line: 1, mistake: :missing(:mill) }
   if title.keyword != :mill { fail title.failure(:missing(:mill)) }
   mill_name = read_name(title)
 
   var sections = List<Section>()
-  for line in lines[1..] {
+  for at, line in lines[1..] {
+    invariant are_sections_of(sections, lines[..at + 1])
+    invariant every section in sections { section.is_one_grade() }
+    invariant every i in 1..at + 1 { lines[i].keyword != :mill }
+    invariant if at == 0 {
+      sections.size == 0
+    } else {
+      sections.size > 0 and lines[1].keyword == :grade
+    }
+
+    proof one_more_line(lines[..at + 1], line)
+    prove lines[..at + 2] == lines[..at + 1] + [line]
     if line.keyword == :mill { fail line.failure(:repeated(:mill)) }
     if line.keyword == :grade {
       sections.push(Section { heading: line, lines: [] })
@@ -34,6 +63,8 @@ pub fn compile(text: [u8], mill: Size) -> PriceList fails BadPriceList {
   }
 
   if sections.is_empty() { fail title.failure(:missing(:grade)) }
+  prove are_sections_of(sections, lines)
+  proof mistakes_are_in_sections(sections, lines)
   PriceList { mill_name, grades: sections.map(section => read_grade(section, mill)) }
 }
 
@@ -66,8 +97,7 @@ fn Section.only(self, keyword: Keyword) -> Line fails BadPriceList {
 }
 
 fn read_grade(section: Section, mill: Size) -> Grade fails BadPriceList {
-  proved require section.heading.keyword == :grade
-  proved require every line in section.lines { line.keyword is not :mill | :grade }
+  proved require section.is_one_grade()
   claim if succeeds {
     result.mill == mill
       and is_grade_of(result, section.heading, section.lines)
