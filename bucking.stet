@@ -9,7 +9,7 @@ import ./src/list_lines { BadPriceList, read_lines }
 import ./src/list_rules { has_mistake, is_mill_of, is_valid }
 import ./src/price_list
 import ./src/profile { Profile }
-import ./src/rules { add_up, are_sawn, are_unambiguous, is_possible, show_logs, worth }
+import ./src/rules { add_up, are_sawn, are_unambiguous, is_possible, show_logs, wins_tie, worth }
 import ./src/search { Spacing, best_logs }
 import ./src/trunk { BadTrunk, Trunk }
 import ./src/units { max_length_cm }
@@ -127,6 +127,16 @@ export fn Market.best_plan(self, trunk: Trunk, saw: Saw, buyers: [Int]) -> Plan 
     every rival: List<Log> {
       if is_possible(rival, @grades, buyers, trunk, saw.grid_cm, saw.kerf_cm) {
         worth(rival) <= result.value_cents
+      }
+    }
+  }
+
+  // Of plans that are worth the same, it's the one that NOTES.md says wins.
+  claim if succeeds {
+    every rival: List<Log> {
+      if is_possible(rival, @grades, buyers, trunk, saw.grid_cm, saw.kerf_cm)
+          and worth(rival) == result.value_cents {
+        wins_tie(result.logs, rival, @grades, trunk)
       }
     }
   }

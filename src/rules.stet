@@ -75,6 +75,27 @@ pub spec fn is_possible(
 
 pub spec fn worth(logs: [Log]) -> Int { logs.sum(log => log.value_cents) }
 
+// The index of the row that prices the log, among the rows of its grade.
+pub spec fn row_number(log: Log, grades: [Grade], trunk: Trunk) -> Int {
+  grade = grades.get(log.grade) else return 0
+  grade.rows.find_where(row => is_priced_by(log, row, grade.allowance_cm, trunk)) else 0
+}
+
+// A tie goes to the log that's nearest the butt, then to the first grade, then to the first row.
+pub spec fn is_ahead(log: Log, rival: Log, grades: [Grade], trunk: Trunk) -> Bool {
+  if log.from_cm != rival.from_cm { return log.from_cm < rival.from_cm }
+  if log.grade != rival.grade { return log.grade < rival.grade }
+  row_number(log, grades, trunk) < row_number(rival, grades, trunk)
+}
+
+// Where the two plans first differ, `logs` has the log that's ahead, or `rival` has ended.
+pub spec fn wins_tie(logs: [Log], rival: [Log], grades: [Grade], trunk: Trunk) -> Bool {
+  if rival.size == 0 { return true }
+  if logs.size == 0 { return false }
+  if logs[0] != rival[0] { return is_ahead(logs[0], rival[0], grades, trunk) }
+  wins_tie(logs[1..], rival[1..], grades, trunk)
+}
+
 // The pieces lie end to end from the butt, and their lengths add up to `length_cm`.
 pub spec fn add_up(pieces: [Piece], length_cm: Int) -> Bool {
   pieces.sum(piece => piece.to_cm - piece.from_cm) == length_cm

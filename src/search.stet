@@ -4,7 +4,10 @@ part proofs/search
 
 import ./grade { Grade, Log, appraise }
 import ./profile { Profile }
-import ./rules { are_apart, is_possible, is_priced_by, is_sale, meets_limits, worth }
+import ./rules {
+  are_apart, is_ahead, is_possible, is_priced_by, is_sale, meets_limits, row_number, wins_tie,
+  worth,
+}
 import ./units { LengthCm, max_log_cents }
 
 // Logs begin at multiples of the grid, and have at least the width of a saw cut between them.
@@ -23,20 +26,24 @@ pub fn best_logs(grades: [Grade], buyers: [Int], profile: Profile, spacing: Spac
   claim every rival: List<Log> {
     if is_possible(rival, grades, buyers, profile.trunk, spacing.grid_cm, spacing.kerf_cm) {
       worth(rival) <= worth(result)
+        and if worth(rival) == worth(result) { wins_tie(result, rival, grades, profile.trunk) }
     }
   }
 
   search = Search { grades, buyers, profile, spacing }
   best = search.best_by_position()
+  logs = search.follow(best)
   prove every rival: List<Log> {
     if is_possible(rival, grades, buyers, profile.trunk, spacing.grid_cm, spacing.kerf_cm) {
       worth(rival) <= best[0].value_cents
+        and if worth(rival) == best[0].value_cents { wins_tie(logs, rival, grades, profile.trunk) }
     }
   } by {
     no_rival_is_better(search, best, rival, 0)
+    no_rival_is_ahead(search, best, logs, rival, 0)
   }
 
-  search.follow(best)
+  logs
 }
 
 fn Search.best_by_position(self) -> List<Best> {
@@ -78,36 +85,18 @@ fn Search.shorten(self, edit reach_cm: [LengthCm], is_wanted: [Bool], at_cm: Len
 fn Search.best_from(self, at_cm: LengthCm, best: [Best], reach_cm: [LengthCm]) -> Best {
   proved require at_cm < @profile.length_cm and at_cm % @spacing.grid_cm == 0
   proved require @is_solved_from(best, at_cm + 1) and @are_reaches_from(reach_cm, at_cm)
-  claim @is_attained(result, best, at_cm) and result.value_cents >= best[at_cm + 1].value_cents
-  claim every log: Log {
-    if @allows(log) and log.from_cm == at_cm { @value_with(log, best) <= result.value_cents }
-  }
+  claim @is_attained(result, best, at_cm) and @is_unbeaten(result, best, at_cm)
 
   var here = best[at_cm + 1]
   for number, grade in reverse @grades {
-    invariant every log: Log {
-      if @allows(log) and log.from_cm == at_cm and log.grade >= number {
-        @value_with(log, best) <= here.value_cents
-      }
-    }
+    invariant @is_attained(here, best, at_cm) and @is_unbeaten_after(here, best, at_cm, number, 0)
 
-    spec before = here
     for i, row in reverse grade.rows {
-      invariant @is_attained(here, best, at_cm) and here.value_cents >= before.value_cents
-      invariant every log: Log {
-        every r in i..grade.rows.size {
-          if @allows(log)
-              and log.from_cm == at_cm
-              and log.grade == number
-              and is_priced_by(log, grade.rows[r], grade.allowance_cm, @profile.trunk) {
-            @value_with(log, best) <= here.value_cents
-          }
-        }
-      }
+      invariant @is_attained(here, best, at_cm) and @is_unbeaten_after(here, best, at_cm, number, i)
 
       if at_cm + row.length_cm + grade.allowance_cm > reach_cm[number] { continue }
       log = appraise(@grades, number, row, @profile, at_cm) else continue
-      prove @allows(log)
+      prove @allows(log) and row_number(log, @grades, @profile.trunk) <= i
       value_cents = log.value_cents + best[@rest_after(log)].value_cents
       if value_cents >= here.value_cents { here = Best { value_cents, first: log } }
     }
@@ -124,12 +113,14 @@ fn Search.rest_after(self, log: Log) -> LengthCm {
 fn Search.follow(self, best: [Best]) -> List<Log> {
   proved require @is_solved_from(best, 0)
   claim are_apart(result, @spacing.kerf_cm) and every log in result { @allows(log) }
-  claim worth(result) == best[0].value_cents
+  claim worth(result) == best[0].value_cents and @leads_to(best, 0, result)
 
   var logs = List<Log>(), at_cm = 0
   while best[at_cm].first is some(log) {
     invariant if logs.last() is some(last) { at_cm == @rest_after(last) }
     invariant worth(logs) + best[at_cm].value_cents == best[0].value_cents
+    invariant at_cm == @start_of(logs, logs.size, 0)
+    invariant every i, earlier in logs { best.get(@start_of(logs, i, 0))?.first == earlier }
     decreases @profile.length_cm - at_cm
 
     logs.push(log)

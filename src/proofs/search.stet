@@ -34,11 +34,49 @@ spec fn Search.is_attained(self, here: Best, best: [Best], at_cm: Int) -> Bool {
     }
 }
 
-// No log from `at_cm` up leads to more than that value.
+// The log leads to less than that value, or to the same value and doesn't win the tie.
+spec fn Search.is_no_better(self, log: Log, here: Best, best: [Best]) -> Bool {
+  @value_with(log, best) < here.value_cents
+    or (@value_with(log, best) == here.value_cents
+      and here.first is some(first)
+      and (first == log or is_ahead(first, log, @grades, @profile.trunk)))
+}
+
+// No log from `at_cm` up is better.
 spec fn Search.is_unbeaten(self, here: Best, best: [Best], at_cm: Int) -> Bool {
   every log: Log {
-    if @allows(log) and log.from_cm >= at_cm { @value_with(log, best) <= here.value_cents }
+    if @allows(log) and log.from_cm >= at_cm { @is_no_better(log, here, best) }
   }
+}
+
+// The same, but of the logs that begin at `at_cm`, it leaves out those of earlier grades and rows.
+spec fn Search.is_unbeaten_after(
+  self,
+  here: Best,
+  best: [Best],
+  at_cm: Int,
+  grade: Int,
+  row: Int,
+) -> Bool {
+  every log: Log {
+    if @allows(log)
+        and (log.from_cm > at_cm
+          or (log.from_cm == at_cm
+            and (log.grade > grade
+              or (log.grade == grade and row_number(log, @grades, @profile.trunk) >= row)))) {
+      @is_no_better(log, here, best)
+    }
+  }
+}
+
+// Where the wood that's left begins, once the first `count` logs above `at_cm` are sawn off.
+spec fn Search.start_of(self, logs: [Log], count: Int, at_cm: Int) -> Int {
+  if logs.get(count - 1) is some(log) { @rest_after(log) } else { at_cm }
+}
+
+// These are the logs that the table chooses, from `at_cm` up to the tip.
+spec fn Search.leads_to(self, best: [Best], at_cm: Int, logs: [Log]) -> Bool {
+  every i in 0..logs.size + 1 { best.get(@start_of(logs, i, at_cm))?.first == logs.get(i) }
 }
 
 spec fn Search.is_solved_from(self, best: [Best], from_cm: Int) -> Bool {
@@ -71,5 +109,31 @@ proof fn no_rival_is_better(search: Search, best: [Best], rival: [Log], at_cm: I
 
   if rival.size > 0 {
     no_rival_is_better(search, best, rival[1..], search.rest_after(rival[0]))
+  }
+}
+
+// By induction: a rival that's worth as much has a first log that lost a tie, or the same one.
+proof fn no_rival_is_ahead(search: Search, best: [Best], logs: [Log], rival: [Log], at_cm: Int) {
+  require search.is_solved_from(best, 0), 0 <= at_cm < best.size, search.leads_to(best, at_cm, logs)
+  require are_apart(rival, search.spacing.kerf_cm), every log in rival { search.allows(log) }
+  require if rival.size > 0 { at_cm <= rival[0].from_cm }
+  claim if worth(rival) == best[at_cm].value_cents {
+    wins_tie(logs, rival, search.grades, search.profile.trunk)
+  }
+
+  decreases rival.size
+
+  if rival.size > 0 {
+    spec rest_cm = search.rest_after(rival[0])
+    no_rival_is_better(search, best, rival[1..], rest_cm)
+    prove search.is_no_better(rival[0], best[at_cm], best)
+    prove best[at_cm].first == logs.get(0)
+    if logs.size > 0 and logs[0] == rival[0] {
+      prove every i in 0..logs.size {
+        search.start_of(logs[1..], i, rest_cm) == search.start_of(logs, i + 1, at_cm)
+      }
+
+      no_rival_is_ahead(search, best, logs[1..], rival[1..], rest_cm)
+    }
   }
 }
