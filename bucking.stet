@@ -9,7 +9,9 @@ import ./src/list_lines { BadPriceList, read_lines }
 import ./src/list_rules { has_mistake, is_mill_of, is_valid }
 import ./src/price_list
 import ./src/profile { Profile }
-import ./src/rules { add_up, are_sawn, are_unambiguous, is_possible, show_logs, wins_tie, worth }
+import ./src/rules {
+  add_up, are_needed, are_sawn, are_unambiguous, is_possible, show_logs, wins_tie, worth,
+}
 import ./src/search { Spacing, best_logs }
 import ./src/trunk { BadTrunk, Trunk }
 import ./src/units { max_length_cm }
@@ -114,6 +116,7 @@ export fn Market.best_plan(self, trunk: Trunk, saw: Saw, buyers: [Int]) -> Plan 
     add_up(result.pieces, trunk.length_cm)
       and show_logs(result.pieces, result.logs)
       and are_sawn(result.pieces, saw.kerf_cm)
+      and are_needed(result.pieces, trunk.length_cm, saw.kerf_cm)
   }
 
   // Every log meets its buyer's limits along its whole length, and the total is what they pay.

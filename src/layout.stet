@@ -1,7 +1,7 @@
 // Fills the gaps between logs with saw cuts and waste, so that every centimeter is accounted for.
 
 import ./grade { Log }
-import ./rules { add_up, are_apart, are_sawn, show_logs }
+import ./rules { add_up, are_apart, are_needed, are_sawn, show_logs }
 import ./units { LengthCm }
 
 pub type PieceKind = log | saw_cut | waste
@@ -14,11 +14,13 @@ pub fn pieces_around(logs: [Log], length_cm: LengthCm, kerf_cm: LengthCm) -> Lis
   proved require are_apart(logs, kerf_cm)
     and every log in logs { log.from_cm < log.to_cm <= length_cm }
   claim add_up(result, length_cm) and show_logs(result, logs) and are_sawn(result, kerf_cm)
+  claim are_needed(result, length_cm, kerf_cm)
 
   var pieces = List<Piece>(), at_cm: LengthCm = 0
   for i, log in logs {
     invariant at_cm == if i == 0 { 0 } else { min(logs[i - 1].to_cm + kerf_cm, length_cm) }
     invariant add_up(pieces, at_cm) and show_logs(pieces, logs[..i]) and are_sawn(pieces, kerf_cm)
+    invariant are_needed(pieces, length_cm, kerf_cm)
     invariant if at_cm < length_cm and pieces.last() is some(last) {
       last.kind == :saw_cut and last.to_cm - last.from_cm == kerf_cm
     }

@@ -129,3 +129,21 @@ spec fn can_touch(piece: Piece, neighbor: Piece, kerf_cm: Int) -> Bool {
     :saw_cut => true
   }
 }
+
+// No waste is passed off as sawdust, and no piece is made up: each cut is beside a log, and only a
+// saw of no width makes a piece of no length, once, and not at the trunk's own ends.
+pub spec fn are_needed(pieces: [Piece], length_cm: Int, kerf_cm: Int) -> Bool {
+  every i, piece in pieces {
+    if piece.kind == :saw_cut {
+      pieces.get(i - 1)?.kind == :log or pieces.get(i + 1)?.kind == :log
+    }
+  }
+    and every i, piece in pieces {
+      if piece.from_cm == piece.to_cm {
+        kerf_cm == 0
+          and piece.kind == :saw_cut
+          and 0 < piece.from_cm < length_cm
+          and pieces.get(i - 1)?.kind != :saw_cut
+      }
+    }
+}
