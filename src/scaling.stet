@@ -3,9 +3,13 @@
 
 import ./units { DiameterCm, LengthCm, Liters, LogCents, PriceCents }
 
-// This fraction is within 1e-14 of pi.
+// This fraction is pi, to 14 digits.
 const pi_numerator = 5_419_351
 const pi_denominator = 1_725_033
+
+// The claim on `volume` uses the same fraction as its code, so it couldn't see a slip in that.
+claim (10_000_000_000_000 * pi_numerator + pi_denominator / 2) / pi_denominator
+  == 31_415_926_535_898
 
 // Huber's formula: a log counts as a cylinder that's as thick as its middle. A half is rounded up.
 pub fn volume(middle_cm: DiameterCm, length_cm: LengthCm) -> Liters {
