@@ -42,9 +42,8 @@ pub fn compile(text: [u8], mill: Size) -> PriceList fails BadPriceList {
 
   var sections = List<Section>()
   for at, line in lines[1..] {
+    // Each line so far is in the section of the last heading above it.
     invariant are_sections_of(sections, lines[..at + 1])
-    invariant every section in sections { section.is_one_grade() }
-    invariant every i in 1..at + 1 { lines[i].keyword != :mill }
     invariant if at == 0 {
       sections.size == 0
     } else {
@@ -52,7 +51,6 @@ pub fn compile(text: [u8], mill: Size) -> PriceList fails BadPriceList {
     }
 
     proof one_more_line(lines[..at + 1], line)
-    prove lines[..at + 2] == lines[..at + 1] + [line]
     if line.keyword == :mill { fail line.failure(:repeated(:mill)) }
     if line.keyword == :grade {
       sections.push(Section { heading: line, lines: [] })
@@ -63,7 +61,6 @@ pub fn compile(text: [u8], mill: Size) -> PriceList fails BadPriceList {
   }
 
   if sections.is_empty() { fail title.failure(:missing(:grade)) }
-  prove are_sections_of(sections, lines)
   proof mistakes_are_in_sections(sections, lines)
   PriceList { mill_name, grades: sections.map(section => read_grade(section, mill)) }
 }
@@ -203,8 +200,8 @@ fn read_rows(section: Section) -> List<Row> fails BadPriceList {
   columns = read_columns(section.only(:middle))
   var rows = List<Row>()
   spec lengths = lines_with(section.lines, :length)
-  for at, line in section.lines {
-    invariant rows.size == lines_with(section.lines[..at], :length).size and are_unambiguous(rows)
+  for line in section.lines {
+    // There's a row for each `length` line so far, in the same order.
     invariant every i, row in rows {
       i < lengths.size
         and is_row_of(row, lengths[i], ends_of(columns))
@@ -252,10 +249,8 @@ fn read_columns(line: Line) -> List<Column> fails BadPriceList {
 
   var columns = List<Column>()
   for word in line.rest.words() {
-    invariant columns.size + _rest.remaining().size == columns_in(line).size
     invariant _rest.remaining() == line.rest.word_list()[columns.size..]
     invariant every i, column in columns { column.ends() == columns_in(line)[i] }
-    invariant are_rising(columns)
 
     prove ends_in(word) == columns_in(line)[columns.size]
     column = read_column(line, word)
@@ -317,7 +312,6 @@ fn read_row(line: Line, columns: [Column]) -> Row fails BadPriceList {
   var prices = List<Price>()
   prove cells == cells_in(line)
   for i, column in columns {
-    invariant every j in 0..i { cells[j] == "-" or is_price(cells[j]) }
     invariant are_disjoint(prices)
       and every price in prices { i > 0 and price.thickest_cm <= columns[i - 1].thickest_cm }
     invariant every price: Price {

@@ -119,7 +119,6 @@ fn Search.follow(self, best: [Best]) -> List<Log> {
   while best[at_cm].first is some(log) {
     invariant if logs.last() is some(last) { at_cm == @rest_after(last) }
     invariant worth(logs) + best[at_cm].value_cents == best[0].value_cents
-    invariant at_cm == @start_of(logs, logs.size, 0)
     invariant every i, earlier in logs { best.get(@start_of(logs, i, 0))?.first == earlier }
     decreases @profile.length_cm - at_cm
 

@@ -43,7 +43,6 @@ proof fn split_with_one_more(lines: [Line], next: Line) {
 
   if lines.find_where(line => line.keyword == :grade) is some(at) {
     prove (lines + [next]).find_where(line => line.keyword == :grade) == at
-    prove (lines + [next])[at + 1..] == lines[at + 1..] + [next]
     split_with_one_more(lines[at + 1..], next)
   }
 }

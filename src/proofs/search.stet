@@ -129,10 +129,6 @@ proof fn no_rival_is_ahead(search: Search, best: [Best], logs: [Log], rival: [Lo
     prove search.is_no_better(rival[0], best[at_cm], best)
     prove best[at_cm].first == logs.get(0)
     if logs.size > 0 and logs[0] == rival[0] {
-      prove every i in 0..logs.size {
-        search.start_of(logs[1..], i, rest_cm) == search.start_of(logs, i + 1, at_cm)
-      }
-
       no_rival_is_ahead(search, best, logs[1..], rival[1..], rest_cm)
     }
   }
