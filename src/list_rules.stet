@@ -1,6 +1,6 @@
 // Says what a price list means, as README.md and NOTES.md describe it. The claims on
-// `price_list.compile` are made of these, and none of them ever runs. They share no unit, range or
-// helper with the code that they judge.
+// `price_list.compile` are made of these, and none of them ever runs. Each unit and range is
+// written out again here, so that a slip in the code's own is caught.
 
 import ./grade { Grade, Limits, Price, Row }
 import ./list_lines { BadPriceList, Keyword, Line, Mistake }
@@ -211,11 +211,13 @@ pub spec fn is_bad_number(number: Int?, line: Line, mistake: Mistake) -> Bool {
 
 pub spec fn is_below(a: Int?, b: Int?) -> Bool { a is some(x) and b is some(y) and x < y }
 
-// No column ends before it begins, and each begins above the end of every earlier one.
+pub spec fn is_at_most(a: Int?, b: Int?) -> Bool { a is some(x) and b is some(y) and x <= y }
+
+// No column ends before it begins, or begins before an earlier one is over.
 pub spec fn are_in_order(columns: [Ends]) -> Bool {
   every i, column in columns {
     not is_below(column.thickest_cm, column.thinnest_cm)
-      and every j in 0..i { is_below(columns[j].thickest_cm, column.thinnest_cm) }
+      and every j in 0..i { not is_at_most(column.thinnest_cm, columns[j].thickest_cm) }
   }
 }
 
@@ -240,6 +242,10 @@ pub spec fn is_bad_column(column: Ends, line: Line, mistake: Mistake) -> Bool {
     or is_bad_number(column.thickest_cm, line, mistake)
 }
 
+pub spec fn is_own_mistake(bad: BadPriceList, line: Line) -> Bool {
+  bad.line == line.number and has_own_mistake(line, bad.mistake)
+}
+
 pub spec fn is_well_written(line: Line) -> Bool {
   every mistake: Mistake { not has_own_mistake(line, mistake) }
 }
@@ -248,8 +254,9 @@ pub spec fn is_well_written(line: Line) -> Bool {
 pub spec fn is_repeat(body: [Line], keyword: Keyword, number: Int) -> Bool {
   lines = lines_with(body, keyword)
   any i, line in lines {
-    line.number == number
-      and any j in 0..i { keyword != :length or length_in(lines[j]) == length_in(line) }
+    line.number == number and any j in 0..i {
+      keyword != :length or (length_in(line) is some(cm) and length_in(lines[j]) == cm)
+    }
   }
 }
 
@@ -266,21 +273,21 @@ pub spec fn grade_has_mistake(heading: Line, body: [Line], bad: BadPriceList) ->
       and any line in lines_with(body, :length) {
         bad.line == line.number and cells_in(line).size != columns_in(middle).size
       }
-    :malformed(_) | :out_of_range(_) | :columns_out_of_order | :bad_price => (bad.line
-          == heading.number
-        and has_own_mistake(heading, bad.mistake))
-      or any line in body {
-        bad.line == line.number and has_own_mistake(line, bad.mistake)
-      }
+    :malformed(_) | :out_of_range(_) | :columns_out_of_order | :bad_price => is_own_mistake(
+      bad, heading,
+    ) or any line in body { is_own_mistake(bad, line) }
   }
 }
 
 // The line that `bad` names has that mistake. A list is valid if this holds for no `bad`.
 pub spec fn has_mistake(lines: [Line], bad: BadPriceList) -> Bool {
   title = lines.first() else return bad.line == 1 and bad.mistake == :missing(:mill)
+  if title.keyword != :mill {
+    return bad.line == title.number and bad.mistake == :missing(:mill)
+  }
+
   match bad.mistake {
-    :missing(:mill) => bad.line == title.number and title.keyword != :mill
-    :malformed(:mill) => bad.line == title.number and has_own_mistake(title, bad.mistake)
+    :malformed(:mill) => is_own_mistake(bad, title)
     :repeated(:mill) => any line in lines[1..] { bad.line == line.number and line.keyword == :mill }
     :missing(:grade) => {
       second = lines.get(1) else return bad.line == title.number
