@@ -85,19 +85,28 @@ int main(void) {
 A trunk of 30 m, with 40 grades of 5 lengths each, takes about 5 ms on a grid of 1 cm, and under 1 ms on one of 10 cm.
 
 ## What's proved
-These hold for every trunk and every set of compiled grades. src/rules.stet defines their terms.
-- Logs, saw cuts and waste lie end to end, and add up exactly to the trunk's length. A saw cut parts any two pieces of wood, and none is wider than the saw.
+These hold for every text that's given as a price list. src/list_rules.stet defines the format, and each mistake.
+- A list is accepted just when it has no mistake. One that's refused leaves the market as it was, and the refusal gives a line number and a mistake that the list really has there.
+- An accepted list gives the mill and its grades the names, limits, allowances, lengths and prices that were written, and no others. Grades and lengths keep their order.
+- No grade has two prices for the same length and thickness.
+
+These hold for every trunk and every market. src/rules.stet and src/trunk.stet define their terms.
+- Logs, saw cuts and waste lie end to end, and add up exactly to the trunk's length. A saw cut parts any two pieces of wood. Each cut is beside a log, and none is wider than the saw.
 - Every log goes to one of the buyers, and meets that grade's limits along its whole length, including its allowance.
 - Each log has the price that its grade gives for its length and thickness. Its volume is right to the nearest liter (with pi to 14 digits), its value is right to the nearest cent, and the total is the sum of the values.
-- No other plan on the same grid, with the same saw and buyers, is worth more.
-- A plan is refused just when a measurement, the saw or a buyer's number is invalid. A price list that's refused leaves the market as it was.
-- No price list or measurement makes the library panic, and planning always ends.
+- No other plan on the same grid, with the same saw and buyers, is worth more. Of those that are worth the same, it's the one that NOTES.md says wins the tie.
+- A plan is refused just when a measurement, the saw or a buyer's number is invalid, and the refusal names one that is.
+
+No price list or measurement makes the library panic, and adding a list and planning always end.
+
+The proofs stop at the values that `Market`'s functions return. They don't say which mistake is reported if there are several, or how long a call takes.
 
 ## What's only tested
-- That a price list's text compiles to the grades that it describes, and that a mistake is reported at the right place.
-- The names of mills and grades, the messages, and which plan wins a tie.
-- The C interface and the demo, including memory and threads.
+- The messages of `explain_price_list` and `explain_refusal`, including the numbers in them. A test has each one word for word.
+- That the keywords are spelled as they are above, and that a trunk's measurements have the ranges in NOTES.md. The proofs take those from the code.
+- The C interface and the demo, including memory, threads and the largest trunk.
 
-The tests also compare plans for small trunks with a model that tries every plan.
+The tests also make up mills and small trunks, write the mills' lists as text, and compare every log with a model that tries every plan.
 
+## What's checked on every call
 The C interface checks each defect's `kind` on every call, and ends the process if it isn't one of the three, as it does if memory runs out. To carry on instead, make the call inside `bucking_TRY`, and compile dist/c/bucking_rt.c too.
