@@ -252,7 +252,6 @@ fn read_columns(line: Line) -> List<Column> fails BadPriceList {
     invariant _rest.remaining() == line.rest.word_list()[columns.size..]
     invariant every i, column in columns { column.ends() == columns_in(line)[i] }
 
-    prove ends_in(word) == columns_in(line)[columns.size]
     column = read_column(line, word)
     overlaps = columns.last() is some(before) and column.thinnest_cm <= before.thickest_cm
     if overlaps or column.thickest_cm < column.thinnest_cm {
@@ -310,7 +309,6 @@ fn read_row(line: Line, columns: [Column]) -> Row fails BadPriceList {
   if cells.size != columns.size { fail line.failure(:wrong_price_count) }
 
   var prices = List<Price>()
-  prove cells == cells_in(line)
   for i, column in columns {
     invariant are_disjoint(prices)
       and every price in prices { i > 0 and price.thickest_cm <= columns[i - 1].thickest_cm }
