@@ -75,6 +75,23 @@ static void mistakes_come_back_as_failures(void) {
   bucking_drop_Market(&market);
 }
 
+static void a_defect_of_no_known_kind_is_refused(void) {
+  bucking_Market market = market_of(huber);
+  bucking_Diameter ends[] = {{0, 300}, {900, 300}};
+  bucking_Defect defects[] = {{bucking_DefectKind_bend, 0, 50, 5}, {0, 100, 105, 5}};
+  bucking_Trunk trunk = {.length_cm = 900, .diameters = {ends, 2, 0}, .defects = {defects, 2, 0}};
+
+  // The last would be rot if it were cut down to a byte.
+  static const int kinds[] = {3, -1, 257};
+  for (size_t i = 0; i < sizeof kinds / sizeof kinds[0]; i++) {
+    defects[1].kind = kinds[i];
+    bucking_PlanOrRefusal plan = bucking_Market_best_plan(&market, &trunk, &saw, buyers);
+    EXPECT(plan.kind == bucking_PlanOrRefusal_failed);
+    EXPECT(says(bucking_explain_refusal(&plan.failed), "defect 2 must be a knot, rot or bend"));
+  }
+  bucking_drop_Market(&market);
+}
+
 static void *plan_many(void *market) {
   for (int64_t cm = 1; cm < 2000; cm += 7) {
     EXPECT(value_of(plan_cylinder(market, cm, 300), cm) == (cm + 1) / 401 * 2830);
@@ -118,6 +135,7 @@ static void the_largest_trunk_sells_whole_at_the_highest_price(void) {
 
 int main(void) {
   mistakes_come_back_as_failures();
+  a_defect_of_no_known_kind_is_refused();
   threads_share_a_market();
   the_largest_trunk_sells_whole_at_the_highest_price();
 }
