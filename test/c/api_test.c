@@ -92,6 +92,35 @@ static void a_defect_of_no_known_kind_is_refused(void) {
   bucking_drop_Market(&market);
 }
 
+// The proofs begin after the C interface, which ends the process if a value doesn't fit its type in
+// Stet. So whatever is in the caller's records, it has to get past that and be answered.
+static void any_byte_of_the_input_gives_a_plan_or_a_refusal(void) {
+  bucking_Market market = market_of(huber);
+  struct {
+    int64_t length_cm, buyer;
+    bucking_Diameter ends[2];
+    bucking_Defect defect;
+    bucking_Saw saw;
+  } input = {500, 0, {{0, 300}, {500, 250}}, {bucking_DefectKind_rot, 0, 50, 5}, {10, 1}};
+
+  for (uint8_t *byte = (uint8_t *)&input; byte < (uint8_t *)(&input + 1); byte++) {
+    uint8_t original = *byte;
+    for (int value = 0; value <= UINT8_MAX; value++) {
+      *byte = (uint8_t)value;
+      bucking_Trunk trunk = {input.length_cm, {input.ends, 2, 0}, {&input.defect, 1, 0}};
+      bucking_PlanOrRefusal plan =
+        bucking_Market_best_plan(&market, &trunk, &input.saw, (bucking_IntSlice){&input.buyer, 1});
+      if (value == original || plan.kind == bucking_PlanOrRefusal_ok) {
+        value_of(plan, input.length_cm);
+      } else {
+        EXPECT(!says(bucking_explain_refusal(&plan.failed), ""));
+      }
+    }
+    *byte = original;
+  }
+  bucking_drop_Market(&market);
+}
+
 static void *plan_many(void *market) {
   for (int64_t cm = 1; cm < 2000; cm += 7) {
     EXPECT(value_of(plan_cylinder(market, cm, 300), cm) == (cm + 1) / 401 * 2830);
@@ -135,6 +164,7 @@ static void the_largest_trunk_sells_whole_at_the_highest_price(void) {
 
 int main(void) {
   mistakes_come_back_as_failures();
+  any_byte_of_the_input_gives_a_plan_or_a_refusal();
   a_defect_of_no_known_kind_is_refused();
   threads_share_a_market();
   the_largest_trunk_sells_whole_at_the_highest_price();
