@@ -104,9 +104,9 @@ The proofs stop at the values that `Market`'s functions return. They don't say w
 ## What's only tested
 - The messages of `explain_price_list` and `explain_refusal`, including the numbers in them. A test has each one word for word.
 - That the keywords are spelled as they are above, and that a trunk's measurements have the ranges in NOTES.md. The proofs take those from the code.
-- The C interface and the demo, including memory, threads and the largest trunk.
+- The C interface and the demo, including memory, threads, the largest trunk, and that it lets any measurement through to be checked.
 
 The tests also make up mills and small trunks, write the mills' lists as text, and compare every log with a model that tries every plan.
 
-## What's checked on every call
-The C interface checks each defect's `kind` on every call, and ends the process if it isn't one of the three, as it does if memory runs out. To carry on instead, make the call inside `bucking_TRY`, and compile dist/c/bucking_rt.c too.
+## What can end the process
+Running out of memory does, and so does giving `explain_price_list` or `explain_refusal` a value that the library couldn't have made. To carry on instead, make the call inside `bucking_TRY`, and compile dist/c/bucking_rt.c too.

@@ -89,14 +89,15 @@ test "a bad saw, buyer or trunk is refused" {
 }
 
 test explain_refusal {
-  :grid_out_of_range                    => "the grid must be from 1 to 20000 cm"
-  :kerf_out_of_range                    => "the saw's kerf must be from 0 to 20000 cm"
-  :unknown_buyer(1)                     => "buyer 2 isn't the number of a mill"
-  :bad_trunk(:length_out_of_range)      => "the trunk's length must be from 1 to 20000 cm"
-  :bad_trunk(:butt_not_measured)        => "the first diameter must be at the butt, at 0 cm"
-  :bad_trunk(:tip_not_measured)         => "the last diameter must be at the tip, at the trunk's length"
-  :bad_trunk(:diameter_out_of_order(2)) => "diameter 3 must be further up than the one before it"
-  :bad_trunk(:diameter_out_of_range(3)) => "diameter 4 must be from 0 to 20000 mm"
-  :bad_trunk(:defect_misplaced(4))      => "defect 5 must cover at least 1 cm, and lie within the trunk"
-  :bad_trunk(:defect_out_of_range(5))   => "defect 6 has an impossible size"
+  :grid_out_of_range                     => "the grid must be from 1 to 20000 cm"
+  :kerf_out_of_range                     => "the saw's kerf must be from 0 to 20000 cm"
+  :unknown_buyer(1)                      => "buyer 2 isn't the number of a mill"
+  :bad_trunk(:length_out_of_range)       => "the trunk's length must be from 1 to 20000 cm"
+  :bad_trunk(:butt_not_measured)         => "the first diameter must be at the butt, at 0 cm"
+  :bad_trunk(:tip_not_measured)          => "the last diameter must be at the tip, at the trunk's length"
+  :bad_trunk(:diameter_out_of_order(2))  => "diameter 3 must be further up than the one before it"
+  :bad_trunk(:diameter_out_of_range(3))  => "diameter 4 must be from 0 to 20000 mm"
+  :bad_trunk(:defect_misplaced(4))       => "defect 5 must cover at least 1 cm, and lie within the trunk"
+  :bad_trunk(:defect_out_of_range(5))    => "defect 6 has an impossible size"
+  :bad_trunk(:defect_of_unknown_kind(6)) => "defect 7 must be a knot, rot or bend"
 }

@@ -1,7 +1,7 @@
 // Works out what a trunk is like at each centimeter, so that the search needn't look through its
 // measurements again.
 
-import ./trunk { BadTrunk, Defect, DefectKind, DefectKind, Diameter, Trunk }
+import ./trunk { BadTrunk, Defect, DefectKind, Diameter, Trunk }
 import ./units { DiameterMm, LengthCm, max_diameter_mm, max_length_cm }
 
 pub type Profile {
@@ -33,7 +33,7 @@ pub spec fn are_flaws_of(along: [Flaws], defects: [Defect]) -> Bool {
 // No defect that's over its limit covers the centimeter that begins at `at_cm`.
 pub spec fn is_sound_at(defects: [Defect], at_cm: Int, limits: Flaws) -> Bool {
   every defect in defects {
-    if defect.from_cm <= at_cm < defect.to_cm { defect.size <= limits.size_of(defect.kind) }
+    if defect.from_cm <= at_cm < defect.to_cm { limits.allow(defect) }
   }
 }
 
@@ -47,7 +47,11 @@ pub fn Thickness.is_between(self, thinnest_mm: Int, thickest_mm: Int) -> Bool {
 // A size for each kind of defect: the worst in some wood, or the worst that a buyer takes.
 pub data Flaws { knot_mm: Size, rot_percent: Size, bend_mm_per_m: Size }
 
-pub spec fn Flaws.size_of(self, kind: DefectKind) -> Int {
+pub spec fn Flaws.allow(self, defect: Defect) -> Bool {
+  defect.known_kind() is some(kind) and defect.size <= @size_of(kind)
+}
+
+spec fn Flaws.size_of(self, kind: DefectKind) -> Int {
   match kind {
     :knot => @knot_mm
     :rot => @rot_percent
@@ -61,13 +65,13 @@ pub fn Flaws.are_within(self, limits: Flaws) -> Bool {
     and @bend_mm_per_m <= limits.bend_mm_per_m
 }
 
-fn Flaws.include(edit self, defect: Defect) {
-  proved require defect.size <= defect.kind.max_size
+fn Flaws.include(edit self, kind: DefectKind, size: Int) {
+  proved require size <= kind.max_size
 
-  match defect.kind {
-    :knot => @knot_mm = max(@knot_mm, defect.size)
-    :rot => @rot_percent = max(@rot_percent, defect.size)
-    :bend => @bend_mm_per_m = max(@bend_mm_per_m, defect.size)
+  match kind {
+    :knot => @knot_mm = max(@knot_mm, size)
+    :rot => @rot_percent = max(@rot_percent, size)
+    :bend => @bend_mm_per_m = max(@bend_mm_per_m, size)
   }
 }
 
@@ -122,7 +126,8 @@ fn flaws_along(trunk: Trunk) -> List<Flaws> {
 
   var along = List.filled(trunk.length_cm, Flaws { knot_mm: 0, rot_percent: 0, bend_mm_per_m: 0 })
   for defect in trunk.defects {
-    for at_cm in defect.from_cm..defect.to_cm { along[at_cm].include(defect) }
+    kind = defect.known_kind() else panic("the trunk was checked")
+    for at_cm in defect.from_cm..defect.to_cm { along[at_cm].include(kind, defect.size) }
   }
 
   along

@@ -19,7 +19,7 @@ pub fn measured(length_cm: Int, diameters: [(Int, Int)]) -> Trunk {
 }
 
 pub fn defect(kind: DefectKind, from_cm: Int, to_cm: Int, size: Int) -> Defect {
-  Defect { kind, from_cm, to_cm, size }
+  Defect { kind: Int(kind), from_cm, to_cm, size }
 }
 
 // These take a small defect of each kind, in a log that's from 10 to 60 cm thick.

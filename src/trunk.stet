@@ -1,5 +1,5 @@
-// A felled trunk, as it was measured in the forest. Its numbers have no ranges in their types, so
-// that a slip of the tape is a failure that C can report, and doesn't stop the call.
+// A felled trunk, as it was measured in the forest. Every field is a plain Int, even a defect's
+// kind, so that a slip is a failure that C can report, and doesn't stop the call.
 
 import ./units { max_diameter_mm, max_length_cm }
 
@@ -18,12 +18,27 @@ pub data Diameter { at_cm: Int, mm: Int }
 // A defect in the wood between two positions. The size of a knot is its diameter in millimeters,
 // that of rot is a percentage of the trunk's diameter, and that of bend is in millimeters per
 // meter.
-pub data Defect { kind: DefectKind, from_cm: Int, to_cm: Int, size: Int }
+pub data Defect {
+  // The number of a DefectKind.
+  kind: Int,
+  from_cm: Int,
+  to_cm: Int,
+  size: Int,
+}
 
 pub table DefectKind | max_size: Int {
   knot               | max_diameter_mm
   rot                | 100
   bend               | 1000
+}
+
+// Every kind of defect. Exporting these is what gives C a name for each one's number.
+export const defect_kinds: [DefectKind; 3] = [:knot, :rot, :bend]
+
+pub fn Defect.known_kind(self) -> DefectKind? {
+  claim every kind: DefectKind { (result == kind) == (@kind == Int(kind)) }
+
+  try defect_kinds.get(@kind)
 }
 
 // A case that holds a number gives the index of the diameter or the defect that's wrong.
@@ -35,6 +50,7 @@ pub type BadTrunk =
   | diameter_out_of_range(Size)
   | defect_misplaced(Size)
   | defect_out_of_range(Size)
+  | defect_of_unknown_kind(Size)
 
 BadTrunk is Shown {
   fn text(self) -> Text {
@@ -46,6 +62,7 @@ BadTrunk is Shown {
       :diameter_out_of_range(i) => "diameter {i + 1} must be from 0 to {max_diameter_mm} mm"
       :defect_misplaced(i) => "defect {i + 1} must cover at least 1 cm, and lie within the trunk"
       :defect_out_of_range(i) => "defect {i + 1} has an impossible size"
+      :defect_of_unknown_kind(i) => "defect {i + 1} must be a knot, rot or bend"
     }
   }
 }
@@ -58,7 +75,9 @@ pub spec fn Trunk.is_well_measured(self) -> Bool {
     and every i in 1..@diameters.size { @diameters[i - 1].at_cm < @diameters[i].at_cm }
     and every diameter in @diameters { 0 <= diameter.mm <= max_diameter_mm }
     and every defect in @defects {
-      0 <= defect.from_cm < defect.to_cm <= @length_cm and 0 <= defect.size <= defect.kind.max_size
+      0 <= defect.from_cm < defect.to_cm <= @length_cm
+        and defect.known_kind() is some(kind)
+        and 0 <= defect.size <= kind.max_size
     }
 }
 
@@ -74,8 +93,10 @@ pub spec fn Trunk.has_mistake(self, bad: BadTrunk) -> Bool {
       i < @diameters.size and not 0 <= @diameters[i].mm <= max_diameter_mm
     :defect_misplaced(i) =>
       @defects.get(i) is some(defect) and not 0 <= defect.from_cm < defect.to_cm <= @length_cm
-    :defect_out_of_range(i) =>
-      @defects.get(i) is some(defect) and not 0 <= defect.size <= defect.kind.max_size
+    :defect_out_of_range(i) => @defects.get(i) is some(defect)
+      and defect.known_kind() is some(kind)
+      and not 0 <= defect.size <= kind.max_size
+    :defect_of_unknown_kind(i) => @defects.get(i) is some(defect) and defect.known_kind() is none
   }
 }
 
@@ -108,6 +129,7 @@ pub fn Trunk.check(self) fails BadTrunk {
 
   for i, defect in @defects {
     if not 0 <= defect.from_cm < defect.to_cm <= @length_cm { fail :defect_misplaced(i) }
-    if not 0 <= defect.size <= defect.kind.max_size { fail :defect_out_of_range(i) }
+    kind = defect.known_kind() else fail :defect_of_unknown_kind(i)
+    if not 0 <= defect.size <= kind.max_size { fail :defect_out_of_range(i) }
   }
 }

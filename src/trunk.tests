@@ -38,4 +38,10 @@ test "a defect of an impossible size is refused" {
   expect cone(900, 400, 200, defects).check() fails :defect_out_of_range(0)
 }
 
+test "a defect of an unknown kind is refused" {
+  unknown = Defect { ..defect(:rot, 0, 5, 10), kind: each(Int.min_value(), -1, 3, 257) }
+  defects = [defect(:bend, 0, 5, 10), unknown]
+  expect cone(900, 400, 200, defects).check() fails :defect_of_unknown_kind(1)
+}
+
 expect "{BadTrunk.diameter_out_of_range(0)}" == "diameter 1 must be from 0 to 20000 mm"

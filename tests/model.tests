@@ -27,7 +27,7 @@ fn takes(grade: Grade, trunk: Trunk, from_cm: Int, to_cm: Int) -> Bool {
   }
 
   not trunk.defects.any(defect => {
-    limit = match defect.kind {
+    limit = match DefectKind.all[defect.kind] {
       :knot => grade.knots
       :rot => grade.rot
       :bend => grade.bend
@@ -112,7 +112,7 @@ fn draw_trunk(edit rng: Rng) -> Trunk {
   for _ in 0..rng.below(4) {
     from_cm = rng.below(trunk.length_cm)
     to_cm = min(from_cm + 1 + rng.below(4), trunk.length_cm)
-    kind = DefectKind.all[rng.below(3)]
+    kind = rng.below(3)
     trunk.defects.push(Defect { kind, from_cm, to_cm, size: rng.below(4) })
   }
 
