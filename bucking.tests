@@ -71,6 +71,17 @@ test "a list with a mistake adds nothing, not even its good grades" {
   expect market.add_price_list(moser) == 0
 }
 
+test "a grade that a mill lists twice is refused, so that its old price can't be charged" {
+  (_, some(grade_b)) = huber.cut('\n') else panic("the list has a grade")
+  cheaper = grade_b.replace("90    100", "70    80")
+
+  var market = Market.new()
+  expect market.add_price_list("{huber}\n{cheaper}") fails BadPriceList {
+    line: 11,
+    mistake: :repeated(:grade),
+  }
+}
+
 test "a number that's no mill's or grade's has no name" {
   number = each(-1, 2)
   expect two_mills().mill_name(number) is none and two_mills().grade_name(number) is none
