@@ -24,6 +24,13 @@ pub type Market { mill_names: List<Text>, grades: List<Grade> }
     grade.mill < @mill_names.size and are_unambiguous(grade.rows)
   }
 
+  // An invoice only names a mill and a grade, so those have to settle its limits and its prices.
+  claim every i, grade in @grades {
+    every j in 0..i {
+      @grades[j].mill != grade.mill or @grades[j].name != grade.name
+    }
+  }
+
 // Logs begin at multiples of `grid_cm` from the butt. A cut turns `kerf_cm` of wood into sawdust.
 pub data Saw { grid_cm: Int, kerf_cm: Int }
 
