@@ -43,7 +43,7 @@ grade Fichte B
 | `middle` | The table's columns, which are diameters in centimeters at a log's middle |
 | `length` | A length that the mill buys, and each column's price in euros for a cubic meter, or `-` if it doesn't buy those |
 
-A grade needs every one of these lines, with its unit. `thickest`, `knots`, `rot` and `bend` may say `any`.
+A grade needs every one of these lines, with its unit, and a name that no other grade in its list has. `thickest`, `knots`, `rot` and `bend` may say `any`.
 
 ## Calling it
 ```c
@@ -88,7 +88,7 @@ A trunk of 30 m, with 40 grades of 5 lengths each, takes about 5 ms on a grid of
 These hold for every text that's given as a price list. src/list_rules.stet defines the format, and each mistake.
 - A list is accepted just when it has no mistake. One that's refused leaves the market as it was, and the refusal gives a line number and a mistake that the list really has there.
 - An accepted list gives the mill and its grades the names, limits, allowances, lengths and prices that were written, and no others. Grades and lengths keep their order.
-- No grade has two prices for the same length and thickness.
+- No two grades in a list have the same name, and no grade has two prices for the same length and thickness.
 
 These hold for every trunk and every market. src/rules.stet and src/trunk.stet define their terms.
 - Logs, saw cuts and waste lie end to end, and add up exactly to the trunk's length. A saw cut parts any two pieces of wood. Each cut is beside a log, and none is wider than the saw.

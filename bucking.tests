@@ -82,6 +82,12 @@ test "a grade that a mill lists twice is refused, so that its old price can't be
   }
 }
 
+test "a new list may have the grades' names that another list has" {
+  var market = two_mills()
+  expect market.add_price_list(huber) == 2
+  expect market.grade_name(2) == market.grade_name(0)
+}
+
 test "a number that's no mill's or grade's has no name" {
   number = each(-1, 2)
   expect two_mills().mill_name(number) is none and two_mills().grade_name(number) is none

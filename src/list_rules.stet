@@ -260,6 +260,19 @@ pub spec fn is_repeat(body: [Line], keyword: Keyword, number: Int) -> Bool {
   }
 }
 
+// The heading with this line number has the same name as an earlier one.
+pub spec fn repeats_name(headings: [Line], number: Int) -> Bool {
+  any i, heading in headings {
+    heading.number == number and any j in 0..i { headings[j].rest == heading.rest }
+  }
+}
+
+pub spec fn have_own_names(headings: [Line]) -> Bool {
+  every i, heading in headings {
+    every j in 0..i { headings[j].rest != heading.rest }
+  }
+}
+
 // One of the grade's lines has this mistake. A line that's missing is reported at the heading.
 pub spec fn grade_has_mistake(heading: Line, body: [Line], bad: BadPriceList) -> Bool {
   match bad.mistake {
@@ -289,6 +302,7 @@ pub spec fn has_mistake(lines: [Line], bad: BadPriceList) -> Bool {
   match bad.mistake {
     :malformed(:mill) => is_own_mistake(bad, title)
     :repeated(:mill) => any line in lines[1..] { bad.line == line.number and line.keyword == :mill }
+    :repeated(:grade) => repeats_name(headings_in(lines), bad.line)
     :missing(:grade) => {
       second = lines.get(1) else return bad.line == title.number
       bad.line == second.number and second.keyword != :grade

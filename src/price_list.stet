@@ -6,9 +6,10 @@ import ./grade { Grade, Limits, Price, Row }
 import ./list_lines { BadPriceList, Keyword, Line, read_lines }
 import ./list_rules {
   Ends, amount_in, are_limits_of, are_rows_of, body_in, cells_in, cents_in, columns_in, ends_in,
-  grade_has_mistake, has_mistake, has_own_mistake, headings_in, is_bad_column, is_bad_number,
-  is_grade_of, is_mill_of, is_price, is_price_of, is_row_of, is_upper_limit, is_valid,
-  is_well_written, largest_of, lines_with, number_in, split_at_headings, unit_of,
+  grade_has_mistake, has_mistake, has_own_mistake, have_own_names, headings_in, is_bad_column,
+  is_bad_number, is_grade_of, is_mill_of, is_price, is_price_of, is_row_of, is_upper_limit,
+  is_valid, is_well_written, largest_of, lines_with, number_in, repeats_name, split_at_headings,
+  unit_of,
 }
 import ./profile { Flaws }
 import ./rules { are_disjoint, are_unambiguous }
@@ -33,6 +34,12 @@ pub fn compile(text: [u8], mill: Size) -> PriceList fails BadPriceList {
 
   claim if succeeds {
     every grade in result.grades { grade.mill == mill and are_unambiguous(grade.rows) }
+  }
+
+  claim if succeeds {
+    every i, grade in result.grades {
+      every j in 0..i { result.grades[j].name != grade.name }
+    }
   }
 
   lines = read_lines(text)
@@ -61,8 +68,28 @@ pub fn compile(text: [u8], mill: Size) -> PriceList fails BadPriceList {
   }
 
   if sections.is_empty() { fail title.failure(:missing(:grade)) }
+  check_names_differ(lines.filter(line => line.keyword == :grade))
   proof mistakes_are_in_sections(sections, lines)
   PriceList { mill_name, grades: sections.map(section => read_grade(section, mill)) }
+}
+
+// With two grades of one name, a log would get the higher price and the looser limits.
+fn check_names_differ(headings: [Line]) fails BadPriceList {
+  claim if succeeds { have_own_names(headings) }
+  claim if fails bad {
+    bad.mistake == :repeated(:grade) and repeats_name(headings, bad.line)
+  }
+
+  var names = Set<Text>()
+  for i, heading in headings {
+    invariant have_own_names(headings[..i])
+    invariant every name: Text {
+      names.has(name) == any j in 0..i { headings[j].rest == name }
+    }
+
+    if names.has(heading.rest) { fail heading.failure(:repeated(:grade)) }
+    names.add(heading.rest)
+  }
 }
 
 // A `grade` line, and the lines from there to the next one.

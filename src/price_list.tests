@@ -137,6 +137,14 @@ test "a length is refused the second time, whatever is listed in between" {
   expect failure_of(again) == BadPriceList { line: 12, mistake: :repeated(:length) }
 }
 
+test "a grade's name is refused the second time, whatever is listed in between" {
+  body = list.lines()[2..].join("\n")
+  two_grades = "{list}\ngrade Fichte C\n{body}"
+  expect failure_of(two_grades) is none
+  expect failure_of("{two_grades}\ngrade {each("Fichte B", " Fichte C\r")}\n{body}")
+    == BadPriceList { line: 22, mistake: :repeated(:grade) }
+}
+
 test "lengths keep the order in which they're listed" {
   rows = compile("{list}\nlength 300 cm 1 2 3", 0).grades[0].rows
   expect rows.map(row => row.length_cm) == [400, 500, 300]

@@ -47,7 +47,7 @@ proof fn split_with_one_more(lines: [Line], next: Line) {
   }
 }
 
-// Once the `mill` line and the first heading are right, any mistake is one grade's.
+// Once the `mill` line and the headings are right, any mistake is one grade's.
 proof fn mistakes_are_in_sections(sections: [Section], lines: [Line]) {
   require are_sections_of(sections, lines), every section in sections { section.is_one_grade() }
   require lines.size >= 2,
@@ -55,6 +55,7 @@ proof fn mistakes_are_in_sections(sections: [Section], lines: [Line]) {
     lines[0].rest.size > 0,
     lines[1].keyword == :grade
   require every i in 1..lines.size { lines[i].keyword != :mill }
+  require have_own_names(headings_in(lines))
   claim every bad: BadPriceList {
     has_mistake(lines, bad) == any section in sections { section.has_mistake(bad) }
   }
