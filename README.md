@@ -109,4 +109,8 @@ The proofs stop at the values that `Market`'s functions return. They don't say w
 The tests also make up mills and small trunks, write the mills' lists as text, and compare every log with a model that tries every plan.
 
 ## What can end the process
-Running out of memory does, and so does giving `explain_price_list` or `explain_refusal` a value that the library couldn't have made. To carry on instead, make the call inside `bucking_TRY`, and compile dist/c/bucking_rt.c too.
+Running out of memory does, and so does giving `explain_price_list` or `explain_refusal` a value that the library couldn't have made. To carry on instead, compile dist/c/bucking_rt.c too, and make the call like this:
+```c
+if (bucking_TRY(NULL, plan = bucking_Market_best_plan(&market, &trunk, &saw, buyers)) != bucking_RETURNED) …
+```
+Keep the `NULL`. With a heap in its place, freeing the plan in the usual way crashes. A call that stops leaks what it had allocated, and if it was adding a list, that market can't be used or freed again.

@@ -121,6 +121,24 @@ static void any_byte_of_the_input_gives_a_plan_or_a_refusal(void) {
   bucking_drop_Market(&market);
 }
 
+static bool is_out_of_memory = false;
+static void *allocate(size_t size) { return is_out_of_memory ? NULL : malloc(size); }
+static void *allocate_zeros(size_t size) { return is_out_of_memory ? NULL : calloc(1, size); }
+static const bucking_Allocator allocator = {allocate, allocate_zeros, realloc, free};
+
+// This follows README.md: with NULL for the heap, the market survives, and a plan is freed as usual.
+static void planning_carries_on_after_memory_runs_out(void) {
+  bucking_Market market = market_of(huber);
+  bucking_PlanOrRefusal plan;
+
+  is_out_of_memory = true;
+  EXPECT(bucking_TRY(NULL, plan = plan_cylinder(&market, 900, 300)) == bucking_OUT_OF_MEMORY);
+  is_out_of_memory = false;
+  EXPECT(bucking_TRY(NULL, plan = plan_cylinder(&market, 900, 300)) == bucking_RETURNED);
+  EXPECT(value_of(plan, 900) == 2 * 2830);
+  bucking_drop_Market(&market);
+}
+
 static void *plan_many(void *market) {
   for (int64_t cm = 1; cm < 2000; cm += 7) {
     EXPECT(value_of(plan_cylinder(market, cm, 300), cm) == (cm + 1) / 401 * 2830);
@@ -163,9 +181,11 @@ static void the_largest_trunk_sells_whole_at_the_highest_price(void) {
 }
 
 int main(void) {
+  bucking_use_allocator(&allocator);
   mistakes_come_back_as_failures();
   any_byte_of_the_input_gives_a_plan_or_a_refusal();
   a_defect_of_no_known_kind_is_refused();
+  planning_carries_on_after_memory_runs_out();
   threads_share_a_market();
   the_largest_trunk_sells_whole_at_the_highest_price();
 }
