@@ -3,10 +3,12 @@
 ## Open questions
 SPEC.md is a short brief, so these were decided without the forester.
 
-1. **What is the cutting grid?** Here, every log begins a whole number of grid steps from the butt. It ends where its length says, so a coarse grid leaves thin discs of waste between logs. A grid of 1 cm leaves none that it needn't.
-2. **How is bend measured?** Here, it's a stretch of the trunk with a bend in millimeters per meter, and a log that holds any of that stretch has all of that bend. A cut through a crook doesn't straighten the halves. That errs on the buyer's side.
+1. **What is the cutting grid?** Here, every log begins a whole number of grid steps from the butt. It ends where its length says, so a coarse grid leaves thin discs of waste between logs. A grid of 1 cm leaves none that it needn't. With the demo's lists, a grid of 10 cm fetches about 1 % less than that, and one of 100 cm 10 % less. The alternative is to let a log also begin right after the cut that ends the one before.
+2. **How is bend measured?** Here, it's a stretch of the trunk with a bend in millimeters per meter, and a log that holds any of that stretch has all of that bend. A cut through a crook doesn't straighten the halves. That errs on the buyer's side, and can waste a trunk that a cut through its crook would have sold.
 3. **How is a log paid?** Here, by the cubic meter, from its sold length and the diameter at the middle of that length, rounded down to whole centimeters (Huber's formula). Diameters are given under bark.
 4. **Do tree species matter?** The brief names none. The planning program says which price lists apply to each trunk, and can use that for species as well as contracts.
+5. **Should a plan keep a safety margin?** Here, it keeps none, and the search moves logs to wherever they just pay. With the demo's lists, about one log in eight has a middle that's less than 1 mm above a whole centimeter, so the mill may measure it a centimeter thinner. The middle of an odd length is taken 5 mm off, which can itself tip a log into a dearer column. The alternative is a margin in millimeters that the planning program gives.
+6. **How much wood does a knot spoil?** Here, just the stretch that the planning program gives. If a knot of 90 mm is recorded as 1 cm long, a saw cut can take it out, and the logs on both sides are sold as free of knots. The alternative is to widen each knot to its diameter, or to refuse one that's shorter.
 
 ## Rules that must always hold
 1. Logs, saw cuts and waste add up exactly to the trunk's length in centimeters, and no wood is counted twice.
@@ -24,9 +26,10 @@ SPEC.md is a short brief, so these were decided without the forester.
 - No cut is made at the trunk's own ends. Where less wood than the saw's width has to go, it's listed as a narrower cut. A saw of no width has cuts of no width.
 - Waste and cuts cost nothing, and a stretch of waste is one piece.
 - Of plans that are worth the same, the one whose first log is nearest the butt wins, then the grade that was added first, and then the length that's listed first. The same goes for each later log, and one more log wins over none, even if it's worth 0 cents.
+- A list's lines end with LF or CR LF. A CR alone doesn't end one, so what follows it in a comment or a name is part of that comment or name. A `#` only begins a comment at the start of a line.
 - A price has a point or a comma before at most two decimals, and no separator for thousands. A price of 0 is refused, and so are a length that's listed twice in a grade and columns that overlap.
 - Two grades in one list can't have the same name. Names are compared exactly, so `B` and `b` are two grades. A mill whose allowance or limits depend on the length needs a name for each, such as `B kurz` and `B lang`.
 - A column may hold just one diameter, as `20-20` does, and `thickest` may equal `thinnest`.
 - Only one mistake is reported at a time. A line that's missing from a grade is reported at its `grade` line, and a repeated line where it's repeated. Messages count lines, diameters, defects and buyers from 1.
 - To rule out overflow, lengths go up to 200 m, diameters and knots to 20 m, bend to 1000 mm/m and prices to a million euros a cubic meter. A larger number is refused.
-- A market's lists can't be changed or removed. For new prices, add the new list and stop naming the old one as a buyer, or make a new market.
+- A market's lists can't be changed or removed. For new prices, add the new list and stop naming the old one as a buyer, or make a new market. Each list slows every plan down, even if it's not a buyer.

@@ -77,12 +77,13 @@ int main(void) {
 }
 ```
 - Positions are in centimeters from the butt. Diameters are in millimeters under bark, from one at the butt to one at the tip, and the trunk tapers evenly between them.
+- Give each defect the whole stretch that it spoils, so 9 cm for a knot of 90 mm. The wood right beside it counts as sound.
 - `buyers` are the mills that may have this trunk's logs, so leave out one whose contract is filled.
 - Each log begins at a multiple of `grid_cm`. `kerf_cm` is the width of a saw cut.
 - A plan has `logs`, for the inventory, and `pieces`, which is the whole trunk as logs, saw cuts and waste. dist/c/bucking.h describes each field.
 - Several threads may plan with one market, as long as none is adding a list.
 
-A trunk of 30 m, with 40 grades of 5 lengths each, takes about 5 ms on a grid of 1 cm, and under 1 ms on one of 10 cm.
+A trunk of 30 m, with 40 grades of 5 lengths each, takes about 5 ms on a grid of 1 cm, and under 1 ms on one of 10 cm. Every grade in the market takes time, even if its mill isn't a buyer, so make a new market once old lists pile up.
 
 ## What's proved
 These hold for every text that's given as a price list. src/list_rules.stet defines the format, and each mistake.
@@ -93,7 +94,7 @@ These hold for every text that's given as a price list. src/list_rules.stet defi
 These hold for every trunk and every market. src/rules.stet and src/trunk.stet define their terms.
 - Logs, saw cuts and waste lie end to end, and add up exactly to the trunk's length. A saw cut parts any two pieces of wood. Each cut is beside a log, and none is wider than the saw.
 - Every log goes to one of the buyers, and meets that grade's limits along its whole length, including its allowance.
-- Each log has the price that its grade gives for its length and thickness. Its volume is right to the nearest liter (with pi to 14 digits), its value is right to the nearest cent, and the total is the sum of the values.
+- Each log has the price that its grade gives for its length and its middle diameter, measured as NOTES.md says. Its volume is right to the nearest liter (with pi to 14 digits), its value is right to the nearest cent, and the total is the sum of the values.
 - No other plan on the same grid, with the same saw and buyers, is worth more. Of those that are worth the same, it's the one that NOTES.md says wins the tie.
 - A plan is refused just when a measurement, the saw or a buyer's number is invalid, and the refusal names one that is.
 
