@@ -82,7 +82,6 @@ fn check_names_differ(headings: [Line]) fails BadPriceList {
 
   var names = Set<Text>()
   for i, heading in headings {
-    invariant have_own_names(headings[..i])
     invariant every name: Text {
       names.has(name) == any j in 0..i { headings[j].rest == name }
     }

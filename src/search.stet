@@ -89,6 +89,7 @@ fn Search.best_from(self, at_cm: LengthCm, best: [Best], reach_cm: [LengthCm]) -
 
   var here = best[at_cm + 1]
   for number, grade in reverse @grades {
+    // `here` is the best of the grades that have been tried, which are the later ones.
     invariant @is_attained(here, best, at_cm) and @is_unbeaten_after(here, best, at_cm, number, 0)
 
     for i, row in reverse grade.rows {
