@@ -14,7 +14,7 @@ pub spec fn meets_limits(trunk: Trunk, limits: Limits, from_cm: Int, to_cm: Int)
         and trunk.diameter_at(at_cm).1 <= limits.thickest_mm
     }
     and every defect in trunk.defects {
-      if max(from_cm, defect.from_cm) < min(to_cm, defect.to_cm) { limits.flaws.allow(defect) }
+      if defect.reaches_into(from_cm, to_cm) { limits.flaws.allow(defect) }
     }
 }
 

@@ -41,6 +41,16 @@ pub fn Defect.known_kind(self) -> DefectKind? {
   try defect_kinds.get(@kind)
 }
 
+// The wood between two positions holds some of the defect. Whatever stretch a knot is given, it
+// also reaches half its diameter each way from the middle of that stretch.
+pub spec fn Defect.reaches_into(self, from_cm: Int, to_cm: Int) -> Bool {
+  // The knot's middle is in half millimeters, so its radius is `size` of those.
+  middle = 10 * (@from_cm + @to_cm)
+  max(from_cm, @from_cm) < min(to_cm, @to_cm)
+    or (@known_kind() == :knot
+      and max(20 * from_cm, middle - @size) < min(20 * to_cm, middle + @size))
+}
+
 // A case that holds a number gives the index of the diameter or the defect that's wrong.
 pub type BadTrunk =
   | length_out_of_range

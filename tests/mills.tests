@@ -40,7 +40,7 @@ fn draw_grade(edit rng: Rng, name: Str) -> Grade {
     name,
     thinnest_cm,
     thickest_cm: draw_limit(edit rng, if rng.below(8) == 0 { thinnest_cm } else { 103 }, 6),
-    knots: draw_limit(edit rng, 0, 3),
+    knots: draw_limit(edit rng, if rng.below(3) == 0 { 39 } else { 0 }, 3),
     rot: draw_limit(edit rng, 0, 3),
     bend: draw_limit(edit rng, 0, 3),
     allowance_cm: rng.below(2),

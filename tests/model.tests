@@ -19,6 +19,17 @@ fn diameter_mm(trunk: Trunk, at_cm: Int) -> F64 {
 
 fn is_over(size: Int, limit: Int?) -> Bool { limit is some(most) and size > most }
 
+// A knot's stretch grows at both ends until it's as long as the knot is thick.
+fn stretch_that_counts(defect: Defect) -> (Int, Int) {
+  var from_cm = defect.from_cm, to_cm = defect.to_cm
+  while DefectKind.all[defect.kind] == :knot and 10 * (to_cm - from_cm) < defect.size {
+    from_cm -= 1
+    to_cm += 1
+  }
+
+  (from_cm, to_cm)
+}
+
 fn takes(grade: Grade, trunk: Trunk, from_cm: Int, to_cm: Int) -> Bool {
   for at_cm in from_cm..=to_cm {
     mm = diameter_mm(trunk, at_cm)
@@ -33,7 +44,8 @@ fn takes(grade: Grade, trunk: Trunk, from_cm: Int, to_cm: Int) -> Bool {
       :bend => grade.bend
     }
 
-    max(from_cm, defect.from_cm) < min(to_cm, defect.to_cm) and is_over(defect.size, limit)
+    (begin_cm, end_cm) = stretch_that_counts(defect)
+    max(from_cm, begin_cm) < min(to_cm, end_cm) and is_over(defect.size, limit)
   })
 }
 
@@ -113,7 +125,10 @@ fn draw_trunk(edit rng: Rng) -> Trunk {
     from_cm = rng.below(trunk.length_cm)
     to_cm = min(from_cm + 1 + rng.below(4), trunk.length_cm)
     kind = rng.below(3)
-    trunk.defects.push(Defect { kind, from_cm, to_cm, size: rng.below(4) })
+
+    // The larger sizes are within 1 mm of a whole centimeter, where a knot's stretch may grow.
+    size = if rng.below(2) == 0 { rng.below(4) } else { 10 * (1 + rng.below(7)) + rng.below(3) - 1 }
+    trunk.defects.push(Defect { kind, from_cm, to_cm, size })
   }
 
   trunk
