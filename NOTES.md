@@ -8,19 +8,18 @@ SPEC.md is a short brief, so these were decided without the forester.
 3. **How is a log paid?** Here, by the cubic meter, from its sold length and the diameter at the middle of that length, rounded down to whole centimeters (Huber's formula). Diameters are given under bark.
 4. **Do tree species matter?** The brief names none. The planning program says which price lists apply to each trunk, and can use that for species as well as contracts.
 5. **Should a plan keep a safety margin?** Here, it keeps none, and the search moves logs to wherever they just pay. With the demo's lists, about one log in eight has a middle that's less than 1 mm above a whole centimeter, so the mill may measure it a centimeter thinner. The middle of an odd length is taken 5 mm off, which can itself tip a log into a dearer column. The alternative is a margin in millimeters that the planning program gives.
-6. **How much wood does a knot spoil?** Here, just the stretch that the planning program gives. If a knot of 90 mm is recorded as 1 cm long, a saw cut can take it out, and the logs on both sides are sold as free of knots. The alternative is to widen each knot to its diameter, or to refuse one that's shorter.
 
 ## Rules that must always hold
 1. Logs, saw cuts and waste add up exactly to the trunk's length in centimeters, and no wood is counted twice.
-2. Every log meets its buyer's limits along its whole length.
-3. No other plan on the same cutting grid is worth more.
+2. Every log meets its buyer's limits along its whole length. It holds no part of a knot that's over its buyer's limit, counted over the stretch that README.md gives.
+3. No other plan that keeps to this on the same cutting grid is worth more.
 4. The total is what the buyers' price lists say that they pay for those logs.
 5. No log goes to a mill that isn't buying.
 6. A mistake in a price list or a measurement is reported with its place. It never gives a plan, and never brings the planning program down.
 
 ## Other rules
 - A value that equals a limit is within it.
-- A defect covers the wood between its two positions, so even a knot has to be at least 1 cm long. A log may begin or end exactly where a defect does. Defects that overlap don't add up.
+- A defect covers the wood between its two positions, so even a knot has to be at least 1 cm long. Defects that overlap don't add up.
 - The allowance is at a log's upper end. The middle of an odd length is taken half a centimeter nearer the butt.
 - A volume is rounded to liters before it's priced. Half a liter or half a cent is rounded up.
 - No cut is made at the trunk's own ends. Where less wood than the saw's width has to go, it's listed as a narrower cut. A saw of no width has cuts of no width.

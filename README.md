@@ -77,7 +77,8 @@ int main(void) {
 }
 ```
 - Positions are in centimeters from the butt. Diameters are in millimeters under bark, from one at the butt to one at the tip, and the trunk tapers evenly between them.
-- Give each defect the whole stretch that it spoils, so 9 cm for a knot of 90 mm. The wood right beside it counts as sound.
+- A knot spoils at least as much of the trunk's length as its own diameter, and is taken to lie in the middle of the stretch that's given. If that stretch is shorter than the diameter, it grows at both ends by the same whole number of centimeters: the fewest that make it long enough. So a knot of 90 mm from 410 to 411 counts from 406 to 415. What would lie beyond the butt or the tip is dropped, and measurements are checked as they were given.
+- Any other knot counts as it's given, and so do rot and bend, so give those the whole stretch that they spoil. A log may begin or end exactly where the stretch that counts does.
 - `buyers` are the mills that may have this trunk's logs, so leave out one whose contract is filled.
 - Each log begins at a multiple of `grid_cm`. `kerf_cm` is the width of a saw cut.
 - A plan has `logs`, for the inventory, and `pieces`, which is the whole trunk as logs, saw cuts and waste. dist/c/bucking.h describes each field.
@@ -93,7 +94,7 @@ These hold for every text that's given as a price list. src/list_rules.stet defi
 
 These hold for every trunk and every market. src/rules.stet and src/trunk.stet define their terms.
 - Logs, saw cuts and waste lie end to end, and add up exactly to the trunk's length. A saw cut parts any two pieces of wood. Each cut is beside a log, and none is wider than the saw.
-- Every log goes to one of the buyers, and meets that grade's limits along its whole length, including its allowance.
+- Every log goes to one of the buyers, and meets that grade's limits along its whole length, including its allowance. A knot counts over its given stretch, and for half its diameter each way from the middle of that.
 - Each log has the price that its grade gives for its length and its middle diameter, measured as NOTES.md says. Its volume is right to the nearest liter (with pi to 14 digits), its value is right to the nearest cent, and the total is the sum of the values.
 - No other plan on the same grid, with the same saw and buyers, is worth more. Of those that are worth the same, it's the one that NOTES.md says wins the tie.
 - A plan is refused just when a measurement, the saw or a buyer's number is invalid, and the refusal names one that is.

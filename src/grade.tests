@@ -19,8 +19,9 @@ test "wood that's too thick by part of a millimeter isn't allowed" {
 
 test "a defect may be as large as its limit, and no larger" {
   (kind, limit) = each((DefectKind.knot, 40), (DefectKind.rot, 10), (DefectKind.bend, 15))
-  defects = [defect(kind, 0, 1, limit), defect(kind, 1, 2, limit + 1)]
-  expect allowed_along(cone(3, 300, 300, defects)) == [true, false, true]
+  defects = [defect(kind, 0, 5, limit), defect(kind, 5, 10, limit + 1)]
+  expect allowed_along(cone(15, 300, 300, defects))
+    == List.filled_by(15, at_cm => not 5 <= at_cm < 10)
 }
 
 const four_meters = Row {

@@ -33,7 +33,7 @@ pub spec fn are_flaws_of(along: [Flaws], defects: [Defect]) -> Bool {
 // No defect that's over its limit covers the centimeter that begins at `at_cm`.
 pub spec fn is_sound_at(defects: [Defect], at_cm: Int, limits: Flaws) -> Bool {
   every defect in defects {
-    if defect.from_cm <= at_cm < defect.to_cm { limits.allow(defect) }
+    if defect.reaches_into(at_cm, at_cm + 1) { limits.allow(defect) }
   }
 }
 
@@ -127,10 +127,23 @@ fn flaws_along(trunk: Trunk) -> List<Flaws> {
   var along = List.filled(trunk.length_cm, Flaws { knot_mm: 0, rot_percent: 0, bend_mm_per_m: 0 })
   for defect in trunk.defects {
     kind = defect.known_kind() else panic("the trunk was checked")
-    for at_cm in defect.from_cm..defect.to_cm { along[at_cm].include(kind, defect.size) }
+    growth = growth_cm(defect)
+    for at_cm in max(defect.from_cm - growth, 0)..min(defect.to_cm + growth, trunk.length_cm) {
+      along[at_cm].include(kind, defect.size)
+    }
   }
 
   along
+}
+
+// How far a defect's stretch grows at each end. For a knot, that's the fewest whole centimeters
+// that make the stretch as long as its diameter.
+fn growth_cm(defect: Defect) -> Int {
+  proved require 0 <= defect.from_cm < defect.to_cm <= max_length_cm and defect.size >= 0
+
+  if defect.known_kind() != :knot { return 0 }
+  missing_mm = max(defect.size - 10 * (defect.to_cm - defect.from_cm), 0)
+  missing_mm.ceil_div(2 * 10)
 }
 
 proof fn diameter_between(trunk: Trunk, i: Int, at_cm: Int) {

@@ -41,7 +41,7 @@ test "a knot between two marks of the grid still counts, even in the allowance" 
 }
 
 test "a saw cut can take out a small defect" {
-  trunk = cone(801, 300, 300, [defect(:knot, 400, 401, 90)])
+  trunk = cone(801, 300, 300, [defect(each(:rot, :bend), 400, 401, 90)])
   expect cut([flat_grade(0, [(400, 9_000)])], trunk) == [(0, 400, 0), (401, 801, 0)]
 }
 

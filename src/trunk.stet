@@ -17,7 +17,7 @@ pub data Diameter { at_cm: Int, mm: Int }
 
 // A defect in the wood between two positions. The size of a knot is its diameter in millimeters,
 // that of rot is a percentage of the trunk's diameter, and that of bend is in millimeters per
-// meter.
+// meter. A knot that's thicker than its stretch is long also spoils the wood on both sides of it.
 pub data Defect {
   // The number of a DefectKind.
   kind: Int,
