@@ -3,6 +3,7 @@
 
 import ../bucking { Market, Plan, Refusal, Saw }
 import ../src/layout { PieceKind }
+import ../src/list_lines { BadPriceList }
 import ../src/samples { cone, defect }
 import ../src/trunk { Defect }
 
@@ -71,4 +72,19 @@ test "rot counts as it's given" {
 test "a knot is checked as it was given" {
   knot = defect(:knot, 410, 410, 90)
   expect plan_for(huber, 821, [knot]) fails Refusal.bad_trunk(:defect_misplaced(0))
+}
+
+test "a row of prices after a comment that ends with a CR alone isn't lost" {
+  plan = plan_for("{huber}\n# long logs\rlength 500 cm 200\n", 510)
+  expect logs_of(plan) == [(0, 510)] and plan.logs[0].liters == 353
+  expect plan.value_cents == 7_060
+}
+
+test "a list means the same, and is refused at the same line, with each line end" {
+  list = "{huber}\n".replace("\n", each("\n", "\r\n", "\r"))
+  expect plan_for(list, 510).value_cents == 2_830
+  expect plan_for(list.replace("rot 0 %", "rot 0 mm"), 510) fails BadPriceList {
+    line: 6,
+    mistake: :malformed(:rot),
+  }
 }
