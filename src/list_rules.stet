@@ -7,7 +7,26 @@ import ./list_lines { BadPriceList, Keyword, Line, Mistake }
 
 // Every line of the text, without the spaces around it or a byte order mark.
 pub spec fn all_lines(text: [u8]) -> [List<u8>] {
-  (text.strip_prefix("\u{feff}") else text).parts('\n').map(raw => raw.trim())
+  between_line_ends(text.strip_prefix("\u{feff}") else text).map(raw => raw.trim())
+}
+
+// A line ends with LF, CR LF or a CR alone.
+pub spec fn between_line_ends(text: [u8]) -> [List<u8>] {
+  decreases text.size
+
+  end = text.find_where(c => c == '\r' or c == '\n') else return [text]
+  next = if text[end] == '\r' and text.get(end + 1) == '\n' { end + 2 } else { end + 1 }
+  [text[..end]] + between_line_ends(text[next..])
+}
+
+// Whichever line end a list is written with, no line is lost, added or moved to another number.
+pub proof fn any_line_end_will_do(lines: [List<u8>], end: [u8]) {
+  require end == "\n" or end == "\r\n" or end == "\r"
+  require lines.size > 0, every line in lines { not line.has('\r') and not line.has('\n') }
+  claim between_line_ends(lines.join(end)) == lines
+  decreases lines.size
+
+  if lines.size > 1 { any_line_end_will_do(lines[1..], end) }
 }
 
 // A line's first word, or none if it's blank or a comment.

@@ -1,3 +1,4 @@
+import random
 import ./list_lines { Mistake }
 
 const list = """
@@ -194,5 +195,29 @@ test parse_price {
 test "a damaged list is compiled or refused at one of its lines" (edits: List<(u8, u8)>) {
   var text = copy list.bytes
   for (at, byte) in edits { text[Int(at) % text.size] = byte }
-  if failure_of(text) is some(bad) { expect 1 <= bad.line <= text.split('\n').count() }
+  line_count = text.replace("\r\n", "\n").count(c => c is '\r' | '\n') + 1
+  if failure_of(text) is some(bad) { expect 1 <= bad.line <= line_count }
+}
+
+test "any mix of line ends gives the same grades, or the same refusal" (seed: u64) {
+  var rng = random.new(seed), lines = list.lines().map(line => "{line}")
+  for _ in 0..rng.below(3) {
+    (number, text, _) = mistakes[rng.below(mistakes.size)]
+    lines[number - 1] = text
+  }
+
+  for _ in 0..rng.below(6) {
+    lines.insert(rng.below(lines.size + 1), if rng.below(2) == 0 { "" } else { "# rot 0 %" })
+  }
+
+  var mixed = ""
+  for line in lines {
+    // An LF right after a CR wouldn't end a line of its own.
+    mixed.add(line)
+    mixed.add(["\r", "\r\n", "\n"][rng.below(if mixed.ends_with("\r") { 2 } else { 3 })])
+  }
+
+  plain = lines.join("\n")
+  expect failure_of(mixed) == failure_of(plain)
+  if failure_of(plain) is none { expect compile(mixed, 0) == compile(plain, 0) }
 }

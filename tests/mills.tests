@@ -83,7 +83,14 @@ fn draw_cents(edit rng: Rng) -> Int? {
 pub fn Mill.price_list(self, edit rng: Rng) -> Text {
   var lines: List<Text> = ["mill {@name}"]
   for grade in @grades { lines.append(grade.lines(edit rng)) }
-  lines.map(line => line + one_of(edit rng, ["\n", "\r\n", " \n\n\t", "\n# rot 0 %\n"])).join("")
+  lines.map(line => line + gap(edit rng)).join("")
+}
+
+// Ends a line, and may add a blank line or a comment.
+fn gap(edit rng: Rng) -> Text {
+  ends: List<Text> = ["\n", "\r\n", "\r"]
+  (first, second) = (one_of(edit rng, ends), one_of(edit rng, ends))
+  one_of(edit rng, [first, first, " {first}{second}\t", "{first}# rot 0 %{second}"])
 }
 
 // The lines come in any order, except that the rows keep theirs.
