@@ -16,6 +16,7 @@ SPEC.md is a short brief, so these were decided without the forester.
 4. The total is what the buyers' price lists say that they pay for those logs.
 5. No log goes to a mill that isn't buying.
 6. A mistake in a price list or a measurement is reported with its place. It never gives a plan, and never brings the planning program down.
+7. A price list means the same, and is refused at the same line, whichever of the three line ends it has.
 
 ## Other rules
 - A value that equals a limit is within it.
@@ -25,7 +26,7 @@ SPEC.md is a short brief, so these were decided without the forester.
 - No cut is made at the trunk's own ends. Where less wood than the saw's width has to go, it's listed as a narrower cut. A saw of no width has cuts of no width.
 - Waste and cuts cost nothing, and a stretch of waste is one piece.
 - Of plans that are worth the same, the one whose first log is nearest the butt wins, then the grade that was added first, and then the length that's listed first. The same goes for each later log, and one more log wins over none, even if it's worth 0 cents.
-- A list's lines end with LF or CR LF. A CR alone doesn't end one, so what follows it in a comment or a name is part of that comment or name. A `#` only begins a comment at the start of a line.
+- Only LF, CR LF and CR end a line, so what follows a form feed or a Unicode line separator in a comment or a name is part of that comment or name. A `#` only begins a comment at the start of a line.
 - A price has a point or a comma before at most two decimals, and no separator for thousands. A price of 0 is refused, and so are a length that's listed twice in a grade and columns that overlap.
 - Two grades in one list can't have the same name. Names are compared exactly, so `B` and `b` are two grades. A mill whose allowance or limits depend on the length needs a name for each, such as `B kurz` and `B lang`.
 - A column may hold just one diameter, as `20-20` does, and `thickest` may equal `thinnest`.

@@ -19,7 +19,7 @@ Trunk 2:  66.56 EUR
 To ship the library, build it with `release` in place of `build`.
 
 ## A price list
-Each mill has one list, in UTF-8, with one or more grades. The demo's prices are made up.
+Each mill has one list, in UTF-8, with one or more grades. A line ends with LF, CR LF or a CR alone. One list may mix them, and the line numbers in refusals count them all. The demo's prices are made up.
 ```text
 # A line that begins like this is a comment.
 mill Sägewerk Huber
@@ -89,6 +89,7 @@ A trunk of 30 m, with 40 grades of 5 lengths each, takes about 5 ms on a grid of
 ## What's proved
 These hold for every text that's given as a price list. src/list_rules.stet defines the format, and each mistake.
 - A list is accepted just when it has no mistake. One that's refused leaves the market as it was, and the refusal gives a line number and a mistake that the list really has there.
+- A list has the same lines, with the same numbers, whether they end with LF, CR LF or CR.
 - An accepted list gives the mill and its grades the names, limits, allowances, lengths and prices that were written, and no others. Grades and lengths keep their order.
 - No two grades in a list have the same name, and no grade has two prices for the same length and thickness.
 
@@ -105,6 +106,7 @@ The proofs stop at the values that `Market`'s functions return. They don't say w
 
 ## What's only tested
 - The messages of `explain_price_list` and `explain_refusal`, including the numbers in them. A test has each one word for word.
+- That a list with several mistakes is refused for the same one, whichever line ends it has.
 - That the keywords are spelled as they are above, and that a trunk's measurements have the ranges in NOTES.md. The proofs take those from the code.
 - The C interface and the demo, including memory, threads, the largest trunk, and that it lets any measurement through to be checked.
 

@@ -1,7 +1,9 @@
 // Splits a price list into lines that each begin with a keyword, and says what can be wrong with
 // one.
 
-import ./list_rules { all_lines, are_lines_of, is_line_of, is_unreadable, keyword_in }
+import ./list_rules {
+  all_lines, are_lines_of, between_line_ends, is_line_of, is_unreadable, keyword_in,
+}
 
 pub table Keyword | example: Str {
   mill            | "mill Sägewerk Huber"
@@ -68,7 +70,7 @@ pub fn read_lines(bytes: [u8]) -> List<Line> fails BadPriceList {
 
   spec raws = all_lines(bytes)
   var lines = List<Line>()
-  for index, raw in (bytes.strip_prefix("\u{feff}") else bytes).split('\n').list() {
+  for index, raw in split_lines(bytes.strip_prefix("\u{feff}") else bytes) {
     invariant index <= raws.size and are_lines_of(lines, raws[..index])
     invariant every i in 0..index { is_utf8(raws[i]) }
 
@@ -86,5 +88,24 @@ pub fn read_lines(bytes: [u8]) -> List<Line> fails BadPriceList {
     prove is_line_of(lines[lines.size - 1], raws[index])
   }
 
+  lines
+}
+
+const line_ends = ascii_set("\r\n")
+
+// The standard `lines` won't do, since it doesn't end a line at a CR alone.
+fn split_lines(bytes: [u8]) -> List<[u8]> {
+  claim result == between_line_ends(bytes)
+
+  var lines = List<[u8]>(), rest = bytes
+  while rest.find_in(line_ends) is some(end) {
+    invariant lines + between_line_ends(rest) == between_line_ends(bytes)
+    decreases rest.size
+
+    lines.push(rest[..end])
+    rest = rest[end..].strip_prefix("\r\n") else rest[end + 1..]
+  }
+
+  lines.push(rest)
   lines
 }

@@ -10,6 +10,11 @@ test "a list that was saved on Windows reads the same" {
   expect read_lines("\u{feff}mill Huber\r\n\r\nrot 0 %\r\n") == read_lines("mill Huber\n\nrot 0 %")
 }
 
+test "CR LF is one line end, and any other two are two" {
+  (ends, number) = each(("\r\n", 2), ("\n\r", 3), ("\r\r", 3), ("\r\r\n", 3), ("\r\n\n", 3))
+  expect read_lines("# 2027{ends}mill Huber\r") == [Line { number, keyword: :mill, rest: "Huber" }]
+}
+
 test "a misspelled keyword is refused" {
   expect read_lines("mill Huber\nknot 40 mm") fails BadPriceList {
     line: 2,
