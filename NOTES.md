@@ -1,13 +1,7 @@
 # Notes
 
 ## Open questions
-SPEC.md is a short brief, so these were decided without the forester.
-
-1. **What is the cutting grid?** Here, every log begins a whole number of grid steps from the butt. It ends where its length says, so a coarse grid leaves thin discs of waste between logs. A grid of 1 cm leaves none that it needn't. With the demo's lists, a grid of 10 cm fetches about 1 % less than that, and one of 100 cm 10 % less. The alternative is to let a log also begin right after the cut that ends the one before.
-2. **How is bend measured?** Here, it's a stretch of the trunk with a bend in millimeters per meter, and a log that holds any of that stretch has all of that bend. A cut through a crook doesn't straighten the halves. That errs on the buyer's side, and can waste a trunk that a cut through its crook would have sold.
-3. **How is a log paid?** Here, by the cubic meter, from its sold length and the diameter at the middle of that length, rounded down to whole centimeters (Huber's formula). Diameters are given under bark.
-4. **Do tree species matter?** The brief names none. The planning program says which price lists apply to each trunk, and can use that for species as well as contracts.
-5. **Should a plan keep a safety margin?** Here, it keeps none, and the search moves logs to wherever they just pay. With the demo's lists, about one log in eight has a middle that's less than 1 mm above a whole centimeter, so the mill may measure it a centimeter thinner. The middle of an odd length is taken 5 mm off, which can itself tip a log into a dearer column. The alternative is a margin in millimeters that the planning program gives.
+There are none.
 
 ## Rules that must always hold
 1. Logs, saw cuts and waste add up exactly to the trunk's length in centimeters, and no wood is counted twice.
@@ -19,6 +13,11 @@ SPEC.md is a short brief, so these were decided without the forester.
 7. A price list means the same, and is refused at the same line, whichever of the three line ends it has.
 
 ## Other rules
+- Every log begins a whole number of grid steps from the butt. It ends where its length says, so a coarse grid leaves thin discs of waste between logs.
+- Bend is a marked stretch of the trunk, and a log that holds any of that stretch has all of that bend. A cut through a crook doesn't straighten the halves.
+- A log is paid by the cubic meter, from its sold length and the diameter under bark at the middle of that length, rounded down to whole centimeters (Huber's formula).
+- The library knows no species. The planning program handles them by choosing which price lists apply to each trunk.
+- A plan keeps no safety margin. A log may lie where it only just meets a limit or reaches a dearer column.
 - A value that equals a limit is within it.
 - A defect covers the wood between its two positions, so even a knot has to be at least 1 cm long. Defects that overlap don't add up.
 - The allowance is at a log's upper end. The middle of an odd length is taken half a centimeter nearer the butt.
