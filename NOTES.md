@@ -6,11 +6,14 @@ There are none.
 ## Rules that must always hold
 1. Logs, saw cuts and waste add up exactly to the trunk's length in centimeters, and no wood is counted twice.
 2. Every log meets its buyer's limits along its whole length. It holds no part of a knot that's over its buyer's limit, counted over the stretch that README.md gives.
-3. No other plan that keeps to this on the same cutting grid is worth more.
+3. No other plan that keeps to this, and to any quotas, on the same cutting grid is worth more. A search that's too large is refused, and never gives a lesser plan.
 4. The total is what the buyers' price lists say that they pay for those logs.
 5. No log goes to a mill that isn't buying.
-6. A mistake in a price list or a measurement is reported with its place. It never gives a plan, and never brings the planning program down.
+6. A mistake in a price list, a measurement or a quota is reported with its place. It never gives a plan, and never brings the planning program down.
 7. A price list means the same, and is refused at the same line, whichever of the three line ends it has.
+8. No plan goes over a quota, and the use that it reports is exact. Rules 1, 2, 4 and 5 hold under quotas too.
+9. A search is never refused as too large if the plan without quotas keeps them all, nor because of a quota that no plan for that trunk could break.
+10. The same input always gets the same answer, and the order of the quotas doesn't change the cuts.
 
 ## Other rules
 - Every log begins a whole number of grid steps from the butt. It ends where its length says, so a coarse grid leaves thin discs of waste between logs.
@@ -25,10 +28,13 @@ There are none.
 - No cut is made at the trunk's own ends. Where less wood than the saw's width has to go, it's listed as a narrower cut. A saw of no width has cuts of no width.
 - Waste and cuts cost nothing, and a stretch of waste is one piece.
 - Of plans that are worth the same, the one whose first log is nearest the butt wins, then the grade that was added first, and then the length that's listed first. The same goes for each later log, and one more log wins over none, even if it's worth 0 cents.
+- Ties are settled that way under quotas too, so of two plans that are worth the same, the winner may be the one that uses more of a quota.
+- A length counts as listed for a quota even if its row has `-` in every column. A log of 0 liters counts as a log, and a quota of 0 liters lets it through.
+- The order of the quotas doesn't change whether a search is too large, and nor does repeating one.
 - Only LF, CR LF and CR end a line, so what follows a form feed or a Unicode line separator in a comment or a name is part of that comment or name. A `#` only begins a comment at the start of a line.
 - A price has a point or a comma before at most two decimals, and no separator for thousands. A price of 0 is refused, and so are a length that's listed twice in a grade and columns that overlap.
 - Two grades in one list can't have the same name. Names are compared exactly, so `B` and `b` are two grades. A mill whose allowance or limits depend on the length needs a name for each, such as `B kurz` and `B lang`.
 - A column may hold just one diameter, as `20-20` does, and `thickest` may equal `thinnest`.
-- Only one mistake is reported at a time. A line that's missing from a grade is reported at its `grade` line, and a repeated line where it's repeated. Messages count lines, diameters, defects and buyers from 1.
+- Only one mistake is reported at a time. A line that's missing from a grade is reported at its `grade` line, and a repeated line where it's repeated. Messages count lines, diameters, defects, buyers and quotas from 1. The saw, the buyers and the trunk are checked before the quotas, and those in the order given.
 - To rule out overflow, lengths go up to 200 m, diameters and knots to 20 m, bend to 1000 mm/m and prices to a million euros a cubic meter. A larger number is refused.
 - A market's lists can't be changed or removed. For new prices, add the new list and stop naming the old one as a buyer, or make a new market. Each list slows every plan down, even if it's not a buyer.
