@@ -2,6 +2,7 @@
 
 import ./grade { Grade, Limits, Price, Row }
 import ./profile { Flaws }
+import ./quota { Quota, QuotaUnit }
 import ./trunk { Defect, DefectKind, Diameter, Trunk }
 
 // Returns a trunk that tapers evenly.
@@ -41,4 +42,12 @@ pub fn flat_grade(mill: Size, rows: [(Int, Int)]) -> Grade {
       prices: [Price { thinnest_cm: 0, thickest_cm: 2000, cents }],
     }),
   }
+}
+
+pub fn in_liters(amount: Int, mill: Int, grade: Int? = none, sold_length_cm: Int? = none) -> Quota {
+  Quota { mill, grade, sold_length_cm, unit: Int(QuotaUnit.liters), amount }
+}
+
+pub fn in_logs(amount: Int, mill: Int, grade: Int? = none, sold_length_cm: Int? = none) -> Quota {
+  Quota { mill, grade, sold_length_cm, unit: Int(QuotaUnit.logs), amount }
 }

@@ -1,0 +1,79 @@
+// The most that one trunk may deliver under a contract or an order. As in a Trunk, every number is
+// a plain Int, so that a slip is a failure that C can report.
+
+import ./grade { Grade, Log }
+import ./units { Liters }
+
+// It covers the logs that match all that it names.
+pub data Quota {
+  mill: Int,
+  // The number of one of that mill's grades, as a Log gives it.
+  grade: Int?,
+  // A length that's paid for, so without the allowance.
+  sold_length_cm: Int?,
+  // The number of a QuotaUnit.
+  unit: Int,
+  amount: Int,
+}
+
+pub type QuotaUnit = liters | logs
+
+// Every unit. Exporting these is what gives C a name for each one's number.
+export const quota_units: [QuotaUnit; 2] = [:liters, :logs]
+
+// Returns how much of the quota a log uses.
+pub fn Quota.share_of(self, log: Log) -> Liters {
+  if log.mill != @mill { return 0 }
+  if @grade is some(grade) and log.grade != grade { return 0 }
+  if @sold_length_cm is some(length_cm) and log.sold_length_cm != length_cm { return 0 }
+  if @unit == Int(QuotaUnit.liters) { log.liters } else { 1 }
+}
+
+pub fn Quota.used_by(self, logs: [Log]) -> Int { logs.sum(log => Int(@share_of(log))) }
+
+// Each case holds the index of the quota that's wrong.
+pub type BadQuota =
+  | unknown_mill(Size)
+  | unknown_grade(Size)
+  | unlisted_length(Size)
+  | negative_amount(Size)
+  | unknown_unit(Size)
+
+BadQuota is Shown {
+  fn text(self) -> Text {
+    match self {
+      :unknown_mill(i) => "quota {i + 1} names a mill that doesn't exist"
+      :unknown_grade(i) => "quota {i + 1} names a grade that isn't one of its mill's"
+      :unlisted_length(i) => "quota {i + 1} names a length that isn't listed for its mill or grade"
+      :negative_amount(i) => "quota {i + 1} has a negative amount"
+      :unknown_unit(i) => "quota {i + 1} must be in liters or in logs"
+    }
+  }
+}
+
+// Fails at the first quota that can't be right.
+pub fn check_quotas(quotas: [Quota], mill_count: Size, grades: [Grade]) fails BadQuota {
+  for i, quota in quotas {
+    if not 0 <= quota.mill < mill_count { fail :unknown_mill(i) }
+    if quota.grade is some(number) and grades.get(number)?.mill != quota.mill {
+      fail :unknown_grade(i)
+    }
+
+    if quota.sold_length_cm is some(length_cm) and not quota.may_name(length_cm, grades) {
+      fail :unlisted_length(i)
+    }
+
+    if quota.amount < 0 { fail :negative_amount(i) }
+    if quota_units.get(quota.unit) is none { fail :unknown_unit(i) }
+  }
+}
+
+// Tells whether the quota's grade lists a length, or if it names no grade, any of its mill's.
+fn Quota.may_name(self, length_cm: Int, grades: [Grade]) -> Bool {
+  for number, grade in grades {
+    is_named = grade.mill == @mill and (@grade is none or @grade == number)
+    if is_named and grade.rows.any(row => row.length_cm == length_cm) { return true }
+  }
+
+  false
+}
