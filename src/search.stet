@@ -2,6 +2,7 @@
 
 part proofs/search
 
+import ./budget { Budget, TooLarge, steps_to_keep_number }
 import ./grade { Grade, Log, appraise }
 import ./profile { Profile }
 import ./rules {
@@ -12,6 +13,8 @@ import ./units { LengthCm, max_log_cents }
 
 // Logs begin at multiples of the grid, and have at least the width of a saw cut between them.
 pub data Spacing { grid_cm: LengthCm, kerf_cm: LengthCm } where grid_cm > 0
+
+const numbers_in_log = 9
 
 type Search { grades: [Grade], buyers: [Int], profile: read Profile, spacing: Spacing }
 
@@ -41,6 +44,43 @@ pub fn best_logs(grades: [Grade], buyers: [Int], profile: Profile, spacing: Spac
   } by {
     no_rival_is_better(search, best, rival, 0)
     no_rival_is_ahead(search, best, logs, rival, 0)
+  }
+
+  logs
+}
+
+// Returns every log that could be sold. The item at x has those that begin x cm from the butt, in
+// the order in which they win a tie.
+pub fn saleable_logs(
+  grades: [Grade],
+  buyers: [Int],
+  profile: Profile,
+  spacing: Spacing,
+  edit budget: Budget,
+) -> List<List<Log>> fails TooLarge {
+  search = Search { grades, buyers, profile, spacing }
+  is_wanted = grades.map(grade => buyers.has(grade.mill))
+  var logs_at = List.filled(profile.length_cm, List<Log>())
+  var reach_cm = List.filled(grades.size, profile.length_cm)
+  for at_cm in reverse 0..profile.length_cm {
+    search.shorten(edit reach_cm, is_wanted, at_cm)
+    if at_cm % spacing.grid_cm == 0 { logs_at[at_cm] = search.logs_from(at_cm, reach_cm) }
+    budget.spend(logs_at[at_cm].size, numbers_in_log * steps_to_keep_number)
+  }
+
+  logs_at
+}
+
+fn Search.logs_from(self, at_cm: LengthCm, reach_cm: [LengthCm]) -> List<Log> {
+  proved require at_cm < @profile.length_cm and at_cm % @spacing.grid_cm == 0
+  proved require @are_reaches_from(reach_cm, at_cm)
+
+  var logs = List<Log>()
+  for number, grade in @grades {
+    for row in grade.rows {
+      if at_cm + row.length_cm + grade.allowance_cm > reach_cm[number] { continue }
+      if appraise(@grades, number, row, @profile, at_cm) is some(log) { logs.push(log) }
+    }
   }
 
   logs
