@@ -18,3 +18,6 @@ pub type PriceCents = Int where 0 <= it <= max_price_cents
 pub type Liters = Int where 0 <= it <= 100_000_000
 pub const max_log_cents = 10_000_000_000_000
 pub type LogCents = Int where 0 <= it <= max_log_cents
+
+// A number of liters or of logs, under a quota.
+pub type Amount = Int where it >= 0
