@@ -19,5 +19,9 @@ pub type Liters = Int where 0 <= it <= 100_000_000
 pub const max_log_cents = 10_000_000_000_000
 pub type LogCents = Int where 0 <= it <= max_log_cents
 
+// Every log is at least 1 cm long, so this has room for all of a trunk's.
+pub const max_plan_cents = max_length_cm * max_log_cents
+pub type PlanCents = Int where 0 <= it <= max_plan_cents
+
 // A number of liters or of logs, under a quota.
 pub type Amount = Int where it >= 0
