@@ -57,6 +57,17 @@ pub fn Outcomes.join(edit self, log: Outcome, count: Size, edit budget: Budget) 
   @joined[log] = count
 }
 
+pub fn Outcomes.into_items(take self) -> List<Outcome> { take @items }
+
+// Returns what's left of a value and of some amounts after a log, unless it would go over one.
+pub fn Outcome.minus(self, log: Outcome) -> Outcome? {
+  if log.value_cents > @value_cents or not is_within(log.used, @used) { return none }
+  Outcome {
+    value_cents: @value_cents - log.value_cents,
+    used: List.filled_by(@used.size, q => Amount(@used[q] - log.used[q])),
+  }
+}
+
 // Returns false if the sum would go over one of the amounts. It writes over an old outcome, since
 // few sums are kept, and making a new list for each would take most of the time.
 fn Outcome.set_to_sum(edit self, log: Outcome, rest: Outcome, amounts: [Amount]) -> Bool {

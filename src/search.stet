@@ -16,7 +16,7 @@ pub data Spacing { grid_cm: LengthCm, kerf_cm: LengthCm } where grid_cm > 0
 
 const numbers_in_log = 9
 
-type Search { grades: [Grade], buyers: [Int], profile: read Profile, spacing: Spacing }
+pub data Search { grades: [Grade], buyers: [Int], profile: read Profile, spacing: Spacing }
 
 // The best that can be done with the wood from some position up to the tip.
 type Best { value_cents: Int, first: Log? }
@@ -51,20 +51,13 @@ pub fn best_logs(grades: [Grade], buyers: [Int], profile: Profile, spacing: Spac
 
 // Returns every log that could be sold. The item at x has those that begin x cm from the butt, in
 // the order in which they win a tie.
-pub fn saleable_logs(
-  grades: [Grade],
-  buyers: [Int],
-  profile: Profile,
-  spacing: Spacing,
-  edit budget: Budget,
-) -> List<List<Log>> fails TooLarge {
-  search = Search { grades, buyers, profile, spacing }
-  is_wanted = grades.map(grade => buyers.has(grade.mill))
-  var logs_at = List.filled(profile.length_cm, List<Log>())
-  var reach_cm = List.filled(grades.size, profile.length_cm)
-  for at_cm in reverse 0..profile.length_cm {
-    search.shorten(edit reach_cm, is_wanted, at_cm)
-    if at_cm % spacing.grid_cm == 0 { logs_at[at_cm] = search.logs_from(at_cm, reach_cm) }
+pub fn Search.saleable_logs(self, edit budget: Budget) -> List<List<Log>> fails TooLarge {
+  is_wanted = @grades.map(grade => @buyers.has(grade.mill))
+  var logs_at = List.filled(@profile.length_cm, List<Log>())
+  var reach_cm = List.filled(@grades.size, @profile.length_cm)
+  for at_cm in reverse 0..@profile.length_cm {
+    @shorten(edit reach_cm, is_wanted, at_cm)
+    if at_cm % @spacing.grid_cm == 0 { logs_at[at_cm] = @logs_from(at_cm, reach_cm) }
     budget.spend(logs_at[at_cm].size, numbers_in_log * steps_to_keep_number)
   }
 
@@ -147,7 +140,7 @@ fn Search.best_from(self, at_cm: LengthCm, best: [Best], reach_cm: [LengthCm]) -
 }
 
 // Returns where the wood that's left begins, once a log has been sawn off.
-fn Search.rest_after(self, log: Log) -> LengthCm {
+pub fn Search.rest_after(self, log: Log) -> LengthCm {
   min(log.to_cm + @spacing.kerf_cm, @profile.length_cm)
 }
 

@@ -68,13 +68,14 @@ test "every log that could be sold is listed where it begins, by grade and then 
   grades = [flat_grade(0, [(5, 9_000), (3, 9_000)]), flat_grade(1, [(2, 9_000)])]
   profile = Profile.of(cone(7, 300, 300, [defect(:rot, 6, 7, 40)]))
   var budget = Budget.new(1_000_000)
-  logs_at = saleable_logs(grades, [1, 0], profile, Spacing { ..fine, grid_cm: 2 }, edit budget)
-  expect logs_at.map(logs => logs.map(log => Int(log.to_cm)))
+  search = Search { grades, buyers: [1, 0], profile, spacing: Spacing { ..fine, grid_cm: 2 } }
+  expect search.saleable_logs(edit budget).map(logs => logs.map(log => Int(log.to_cm)))
     == [[5, 3, 2], [], [5, 4], [], [6], [], []]
 }
 
 test "listing more logs than the budget allows is refused" {
   (grades, profile) = ([flat_grade(0, [(5, 9_000)])], Profile.of(cone(900, 300, 300)))
   var budget = Budget.new(1_000)
-  expect saleable_logs(grades, [0], profile, fine, edit budget) fails TooLarge {}
+  search = Search { grades, buyers: [0], profile, spacing: fine }
+  expect search.saleable_logs(edit budget) fails TooLarge {}
 }
