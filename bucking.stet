@@ -9,10 +9,12 @@ import ./src/list_lines { BadPriceList, read_lines }
 import ./src/list_rules { has_mistake, is_mill_of, is_valid }
 import ./src/price_list
 import ./src/profile { Profile }
+import ./src/quota { BadQuota, Quota, check_quotas }
+import ./src/quota_search { best_logs_within }
 import ./src/rules {
   add_up, are_needed, are_sawn, are_unambiguous, is_possible, show_logs, wins_tie, worth,
 }
-import ./src/search { Spacing, best_logs }
+import ./src/search { Search, Spacing, best_logs }
 import ./src/trunk { BadTrunk, Trunk }
 import ./src/units { max_length_cm }
 
@@ -42,8 +44,26 @@ pub data Plan {
   value_cents: Int,
 }
 
-// Why there's no plan. `unknown_buyer` holds an index into the list of buyers.
-pub type Refusal = bad_trunk(BadTrunk) | grid_out_of_range | kerf_out_of_range | unknown_buyer(Size)
+pub data QuotaPlan {
+  plan: Plan,
+  // How much of each quota the plan uses, in that quota's unit, and in the order given.
+  used: List<Int>,
+  // What the trunk would fetch from the same buyers if there were no quotas.
+  value_without_quotas_cents: Int,
+}
+
+// Why there's no plan. `unknown_buyer` holds an index into the list of buyers. Only a call with
+// quotas gives the last two.
+pub type Refusal =
+  | bad_trunk(BadTrunk)
+  | grid_out_of_range
+  | kerf_out_of_range
+  | unknown_buyer(Size)
+  | bad_quota(BadQuota)
+  | search_too_large
+
+// README.md says what this comes to in time and in memory.
+const max_search_steps = 1_000_000_000
 
 export fn Market.new() -> Market { Market { mill_names: [], grades: [] } }
 
@@ -115,6 +135,7 @@ export fn Market.best_plan(self, trunk: Trunk, saw: Saw, buyers: [Int]) -> Plan 
       :grid_out_of_range => not 1 <= saw.grid_cm <= max_length_cm
       :kerf_out_of_range => not 0 <= saw.kerf_cm <= max_length_cm
       :unknown_buyer(i) => i < buyers.size and not 0 <= buyers[i] < @mill_names.size
+      :bad_quota(_) | :search_too_large => false
     }
   }
 
@@ -167,15 +188,46 @@ export fn Market.best_plan(self, trunk: Trunk, saw: Saw, buyers: [Int]) -> Plan 
   }
 }
 
+// Returns the most valuable way to cut a trunk for `buyers` that keeps every quota.
+export fn Market.best_plan_within(
+  self,
+  trunk: Trunk,
+  saw: Saw,
+  buyers: [Int],
+  quotas: [Quota],
+) -> QuotaPlan fails Refusal {
+  unlimited = @best_plan(trunk, saw, buyers)
+  check_quotas(quotas, @mill_names.size, @grades) catch bad { fail :bad_quota(bad) }
+
+  profile = Profile.of(trunk) catch _ { panic("best_plan has checked the trunk") }
+  spacing = Spacing { grid_cm: saw.grid_cm, kerf_cm: saw.kerf_cm }
+  search = Search { grades: @grades, buyers, profile, spacing }
+  logs = best_logs_within(search, quotas, unlimited.logs, max_search_steps) catch _ {
+    fail :search_too_large
+  }
+
+  QuotaPlan {
+    used: quotas.map(quota => quota.used_by(logs)),
+    plan: Plan {
+      logs,
+      pieces: pieces_around(logs, profile.length_cm, spacing.kerf_cm),
+      value_cents: logs.sum(log => log.value_cents),
+    },
+    value_without_quotas_cents: unlimited.value_cents,
+  }
+}
+
 // Says what's wrong with a price list, and at which line.
 export fn explain_price_list(bad: BadPriceList) -> Text { "{bad}" }
 
-// Says why there's no plan. It counts diameters, defects and buyers from 1.
+// Says why there's no plan. It counts diameters, defects, buyers and quotas from 1.
 export fn explain_refusal(refusal: Refusal) -> Text {
   match refusal {
     :bad_trunk(bad) => "{bad}"
     :grid_out_of_range => "the grid must be from 1 to {max_length_cm} cm"
     :kerf_out_of_range => "the saw's kerf must be from 0 to {max_length_cm} cm"
     :unknown_buyer(i) => "buyer {i + 1} isn't the number of a mill"
+    :bad_quota(bad) => "{bad}"
+    :search_too_large => "these quotas make the search too large: use fewer, or a coarser grid"
   }
 }

@@ -1,4 +1,4 @@
-import ./src/samples { cone, defect }
+import ./src/samples { cone, defect, in_logs }
 
 const huber = """
   mill Sägewerk Huber
@@ -105,6 +105,21 @@ test "a bad saw, buyer or trunk is refused" {
   expect market.best_plan(cone(0, 400, 300), saw, [0]) fails :bad_trunk(:length_out_of_range)
 }
 
+test "under quotas too, a bad saw, buyer or trunk is refused, and before a bad quota" {
+  (market, trunk, quotas) = (two_mills(), cone(800, 400, 300), [in_logs(each(-1, 0), 0)])
+  no_grid = Saw { ..saw, grid_cm: 0 }
+  expect market.best_plan_within(trunk, no_grid, [0], quotas) fails :grid_out_of_range
+  expect market.best_plan_within(trunk, saw, [2], quotas) fails :unknown_buyer(0)
+  expect market.best_plan_within(cone(0, 400, 300), saw, [0], quotas) fails :bad_trunk(_)
+}
+
+test "a quota may name a length that's listed with no price" {
+  var market = Market.new()
+  mill = market.add_price_list("{moser}\nlength 300 cm -")
+  quota = in_logs(0, mill, none, 300)
+  expect market.best_plan_within(cone(800, 400, 300), saw, [mill], [quota]).used == [0]
+}
+
 test explain_refusal {
   :grid_out_of_range                     => "the grid must be from 1 to 20000 cm"
   :kerf_out_of_range                     => "the saw's kerf must be from 0 to 20000 cm"
@@ -117,4 +132,10 @@ test explain_refusal {
   :bad_trunk(:defect_misplaced(4))       => "defect 5 must cover at least 1 cm, and lie within the trunk"
   :bad_trunk(:defect_out_of_range(5))    => "defect 6 has an impossible size"
   :bad_trunk(:defect_of_unknown_kind(6)) => "defect 7 must be a knot, rot or bend"
+  :bad_quota(:unknown_mill(0))           => "quota 1 names a mill that doesn't exist"
+  :bad_quota(:unknown_grade(1))          => "quota 2 names a grade that isn't one of its mill's"
+  :bad_quota(:unlisted_length(2))        => "quota 3 names a length that isn't listed for its mill or grade"
+  :bad_quota(:negative_amount(3))        => "quota 4 has a negative amount"
+  :bad_quota(:unknown_unit(4))           => "quota 5 must be in liters or in logs"
+  :search_too_large                      => "these quotas make the search too large: use fewer, or a coarser grid"
 }

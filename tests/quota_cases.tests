@@ -1,0 +1,143 @@
+// The forester's own cases for quotas, with the demo's three price lists.
+
+import ../bucking { Market, QuotaPlan, Refusal, Saw }
+import ../src/quota { Quota }
+import ../src/samples { cone, defect, in_liters, in_logs, measured }
+import ../src/trunk { Trunk }
+
+const huber_list: [u8] = embed "../demo/price_lists/huber.txt"
+const gruber_list: [u8] = embed "../demo/price_lists/gruber.txt"
+const moser_list: [u8] = embed "../demo/price_lists/moser.txt"
+
+const huber = 0
+const gruber = 1
+const moser = 2
+
+const fichte_b = 0
+const fichte_c = 1
+const fichte_a = 2
+const palette = 3
+const industrieholz = 4
+
+const saw = Saw { grid_cm: 1, kerf_cm: 1 }
+
+fn demo_market() -> Market {
+  var market = Market.new()
+  for list in [huber_list, gruber_list, moser_list] { _ = market.add_price_list(list) }
+  market
+}
+
+fn plain_trunk() -> Trunk { cone(1021, 300, 300) }
+
+fn plan_for(trunk: Trunk, quotas: [Quota], buyers: [Int] = [huber, gruber, moser]) -> QuotaPlan {
+  demo_market().best_plan_within(trunk, saw, buyers, quotas)
+}
+
+// Returns each log's grade, and where it begins and ends.
+fn logs_of(answer: QuotaPlan) -> List<(Int, Int, Int)> {
+  answer.plan.logs.map(log => (Int(log.grade), Int(log.from_cm), Int(log.to_cm)))
+}
+
+// Returns what the plan is worth, and what the trunk would fetch without quotas.
+fn values_of(answer: QuotaPlan) -> (Int, Int) {
+  (answer.plan.value_cents, answer.value_without_quotas_cents)
+}
+
+test "Gruber gets a shorter log when 800 liters are left of the contract" {
+  trunk = Trunk {
+    ..measured(2400, [(0, 560), (130, 500), (1000, 400), (1800, 260), (2400, 110)]),
+    defects: [defect(:knot, 700, 1600, 30), defect(:knot, 1600, 2400, 55)],
+  }
+
+  answer = plan_for(trunk, [in_liters(800, gruber)])
+  expect logs_of(answer) == [
+    (fichte_a, 0, 320),
+    (fichte_b, 321, 831),
+    (fichte_b, 832, 1342),
+    (fichte_c, 1343, 1753),
+    (fichte_c, 1754, 2164),
+    (industrieholz, 2165, 2365),
+  ]
+  expect answer.plan.logs[0].sold_length_cm == 300
+  expect answer.used == [566] and values_of(answer) == (25_963, 29_621)
+}
+
+test "a quota may be reached exactly, and an empty list of them changes nothing" {
+  unlimited = demo_market().best_plan(plain_trunk(), saw, [huber, gruber, moser])
+  answer = plan_for(plain_trunk(), [in_liters(706, huber)])
+  expect answer.plan == unlimited and logs_of(answer) == [(fichte_b, 0, 510), (fichte_b, 511, 1021)]
+  expect answer.used == [706] and values_of(answer) == (7_624, 7_624)
+  expect plan_for(plain_trunk(), []) == QuotaPlan { ..answer, used: [] }
+}
+
+test "with a liter less, a log is cut shorter" {
+  (liters, end_cm, used, cents) = each((705, 921, 636, 6_755), (635, 821, 566, 5_886))
+  answer = plan_for(plain_trunk(), [in_liters(liters, huber)])
+  expect logs_of(answer) == [(fichte_b, 0, 410), (fichte_b, 411, end_cm)]
+  expect answer.used == [used] and values_of(answer) == (cents, 7_624)
+}
+
+test "a quota on a grade sells a log under another" {
+  answer = plan_for(plain_trunk(), [in_logs(1, huber, fichte_b)])
+  expect logs_of(answer) == [(fichte_b, 0, 510), (fichte_c, 511, 1021)]
+  expect answer.used == [1] and answer.plan.value_cents == 6_918
+}
+
+test "a quota on a length covers it in every grade" {
+  answer = plan_for(plain_trunk(), [in_logs(1, huber, none, 500)])
+  expect logs_of(answer) == [(fichte_b, 0, 410), (fichte_b, 411, 921)]
+  expect answer.used == [1] and answer.plan.value_cents == 6_755
+}
+
+test "a log counts against every quota that covers it" {
+  quotas = [in_liters(640, huber), in_logs(0, huber, fichte_b, 500), in_logs(1, huber, fichte_b)]
+  answer = plan_for(plain_trunk(), quotas, [huber])
+  expect logs_of(answer) == [(fichte_b, 0, 410), (fichte_c, 411, 921)]
+  expect answer.used == [636, 0, 1] and answer.plan.value_cents == 6_049
+}
+
+test "a log moves up the trunk until it's thin enough for the quota" {
+  answer = plan_for(cone(1000, 400, 300), [in_liters(350, huber)], [huber])
+  expect logs_of(answer) == [(fichte_b, 401, 811)]
+  expect answer.used == [342] and values_of(answer) == (3_557, 9_344)
+}
+
+test "a quota doesn't make its mill a buyer" {
+  answer = plan_for(cone(1000, 400, 300), [in_liters(300, huber), in_logs(5, moser)], [huber])
+  expect answer.plan.pieces.map(piece => (piece.kind, Int(piece.to_cm))) == [(:waste, 1000)]
+  expect answer.used == [0, 0] and values_of(answer) == (0, 9_344)
+}
+
+fn as_second(quota: Quota, buyers: [Int]) -> QuotaPlan {
+  plan_for(plain_trunk(), [in_liters(700, huber), quota], buyers)
+}
+
+test "a bad quota is refused by its number, even if its mill isn't a buyer" {
+  buyers = [huber, gruber, moser][..each(0, 3)]
+  expect as_second(in_logs(1, 3), buyers) fails Refusal.bad_quota(:unknown_mill(1))
+  expect as_second(in_logs(1, huber, fichte_a), buyers) fails Refusal.bad_quota(:unknown_grade(1))
+  expect as_second(in_logs(-1, gruber), buyers) fails Refusal.bad_quota(:negative_amount(1))
+
+  unlisted = each(in_logs(1, huber, none, 510), in_logs(1, moser, palette, 200))
+  expect as_second(unlisted, buyers) fails Refusal.bad_quota(:unlisted_length(1))
+}
+
+test "a quota with no grade may name a length from any of its mill's" {
+  answer = as_second(in_logs(0, moser, none, 200), [huber, gruber, moser])
+  expect answer.plan.value_cents == 6_755
+}
+
+test "a long trunk keeps two tight quotas among two loose ones" {
+  trunk = measured(3000, [(0, 650), (130, 580), (1000, 480), (2000, 330), (3000, 120)])
+  answer = plan_for(trunk, [
+    in_liters(1_000, huber),
+    in_logs(1, gruber),
+    in_liters(20_000, moser),
+    in_liters(50_000, gruber),
+  ])
+
+  expect answer.plan.logs.size == 8
+  expect logs_of(answer).filter(((grade, _, _)) => grade <= fichte_c)
+    == [(fichte_b, 1284, 1794), (fichte_b, 1795, 2305)]
+  expect answer.used == [999, 1, 1_534, 1_232] and values_of(answer) == (45_790, 66_846)
+}
