@@ -3,8 +3,9 @@
 
 import math { pi }
 import random { Rng }
-import ../bucking { Market, Saw }
+import ../bucking { Market, Plan, Saw }
 import ../src/grade { Log }
+import ../src/quota { Quota, QuotaUnit }
 import ../src/trunk { Defect, DefectKind, Diameter, Trunk }
 import ./mills { Grade, Mill, draw_mill }
 
@@ -90,7 +91,12 @@ fn Case.saleable_logs(self) -> List<Log> {
     }
   }
 
-  // Of logs from the same wood, only the first of the dearest can be in the best plan.
+  logs
+}
+
+// Of logs from the same wood, only the first of the dearest can be in the best plan, unless there
+// are quotas.
+fn dearest(logs: [Log]) -> List<Log> {
   logs.filter(log => {
     same_wood = logs.filter(other => other.from_cm == log.from_cm and other.to_cm == log.to_cm)
     log == same_wood.first_where(
@@ -146,14 +152,28 @@ fn draw_case(seed: u64) -> Case {
   }
 }
 
+fn Case.market(self) -> Market {
+  var market = Market.new()
+  for list in @lists { _ = market.add_price_list(list) }
+  market
+}
+
+fn expect_sums(plan: Plan, length_cm: Int) {
+  expect plan.value_cents == cents_for(plan.logs)
+  for at_cm in 0..length_cm {
+    expect plan.pieces.count(piece => piece.from_cm <= at_cm < piece.to_cm) == 1
+  }
+
+  expect plan.pieces.sum(piece => piece.to_cm - piece.from_cm) == length_cm
+}
+
 // Checks the library's plan against the model, and returns how many logs it has.
 fn compare(case: Case) -> Int {
-  var market = Market.new()
-  for list in case.lists { _ = market.add_price_list(list) }
+  market = case.market()
   plan = market.best_plan(case.trunk, case.saw, case.buyers)
 
-  expect plan.logs == best_of(case.saleable_logs(), 0, case.saw.kerf_cm)
-  expect plan.value_cents == cents_for(plan.logs)
+  expect plan.logs == best_of(dearest(case.saleable_logs()), 0, case.saw.kerf_cm)
+  expect_sums(plan, case.trunk.length_cm)
 
   grades = case.mills.flat_map(mill => mill.grades)
   for log in plan.logs {
@@ -161,11 +181,6 @@ fn compare(case: Case) -> Int {
     expect market.grade_name(log.grade) == grades[log.grade].name
   }
 
-  for at_cm in 0..case.trunk.length_cm {
-    expect plan.pieces.count(piece => piece.from_cm <= at_cm < piece.to_cm) == 1
-  }
-
-  expect plan.pieces.sum(piece => piece.to_cm - piece.from_cm) == case.trunk.length_cm
   plan.logs.size
 }
 
@@ -176,4 +191,94 @@ test "a plan has just the logs of the best of all plans, even in a tie" (seed: u
 test "the model's cases often have several logs, and sometimes none" {
   counts = List.filled_by(500, seed => compare(draw_case(u64(seed))))
   expect counts.count(logs => logs >= 2) >= 100 and counts.has(0)
+}
+
+fn delivered(quota: Quota, logs: [Log]) -> Int {
+  covered = logs.filter(log => {
+    log.mill == quota.mill
+      and (quota.grade else log.grade) == log.grade
+      and (quota.sold_length_cm else log.sold_length_cm) == log.sold_length_cm
+  })
+
+  match QuotaUnit.all[quota.unit] {
+    :liters => covered.sum(log => Int(log.liters))
+    :logs => covered.size
+  }
+}
+
+// This is `best_of` under quotas. It remembers its answers, or it would take too long.
+fn best_within(
+  logs: [Log],
+  free_cm: Int,
+  kerf_cm: Int,
+  quotas: [Quota],
+  edit known: Map<(Int, List<Int>), List<Log>>,
+) -> List<Log> {
+  question = (free_cm, quotas.map(quota => quota.amount))
+  if known.get(question) is some(answer) { return answer }
+
+  var best = List<Log>()
+  for log in logs {
+    if log.from_cm < free_cm { continue }
+    left = quotas.map(quota => Quota { ..quota, amount: quota.amount - delivered(quota, [log]) })
+    if left.any(quota => quota.amount < 0) { continue }
+    plan = [log] + best_within(logs, log.to_cm + kerf_cm, kerf_cm, left, edit known)
+    if best.is_empty() or cents_for(plan) > cents_for(best) { best = plan }
+  }
+
+  known[question] = best
+  best
+}
+
+// It's mostly for a mill that has a log in the plan so far, and for no more than that plan gives
+// it.
+fn Case.draw_quota(self, edit rng: Rng, logs: [Log]) -> Quota {
+  mill = if logs.is_empty() or rng.below(5) == 0 { rng.below(3) } else { logs[0].mill }
+  index = rng.below(@mills[mill].grades.size)
+  rows = @mills[mill].grades[index].rows
+  number = @mills[..mill].sum(earlier => earlier.grades.size) + index
+  quota = Quota {
+    mill,
+    grade: if rng.below(3) == 0 { number } else { none },
+    sold_length_cm: if rng.below(4) == 0 { rows[rng.below(rows.size)].length_cm } else { none },
+    unit: rng.below(2),
+    amount: 0,
+  }
+
+  used = delivered(quota, logs)
+  amounts = [rng.below(used + 1), rng.below(used + 1), max(used - 1, 0), used, Int.max_value()]
+  Quota { ..quota, amount: amounts[rng.below(amounts.size)] }
+}
+
+// Adds one quota after another, and checks each plan. Returns how many of them changed the plan.
+fn compare_under_quotas(seed: u64) -> Int {
+  case = draw_case(seed)
+  (market, saleable) = (case.market(), case.saleable_logs())
+  unlimited = market.best_plan(case.trunk, case.saw, case.buyers)
+
+  var rng = random.new(~seed), quotas = List<Quota>(), logs = copy unlimited.logs, changes = 0
+  for _ in 0..6 {
+    quotas.insert(rng.below(quotas.size + 1), case.draw_quota(edit rng, logs))
+    answer = market.best_plan_within(case.trunk, case.saw, case.buyers, quotas)
+
+    var known = Map<(Int, List<Int>), List<Log>>()
+    expect answer.plan.logs == best_within(saleable, 0, case.saw.kerf_cm, quotas, edit known)
+    expect answer.used == quotas.map(quota => delivered(quota, answer.plan.logs))
+    expect answer.value_without_quotas_cents == unlimited.value_cents
+    expect_sums(answer.plan, case.trunk.length_cm)
+
+    changes += Int(answer.plan.logs != logs)
+    logs = answer.plan.logs
+  }
+
+  changes
+}
+
+test "under quotas, a plan is the best of all that keep them, even in a tie" (seed: u64) {
+  _ = compare_under_quotas(seed)
+}
+
+test "the model's cases often have several quotas that each change the plan" {
+  changes = List.filled_by(500, seed => compare_under_quotas(u64(seed)))
+  expect changes.count(count => count >= 2) >= 100
 }
