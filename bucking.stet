@@ -63,7 +63,7 @@ pub type Refusal =
   | search_too_large
 
 // README.md says what this comes to in time and in memory.
-const max_search_steps = 1_000_000_000
+const max_search_steps = 3_000_000_000
 
 export fn Market.new() -> Market { Market { mill_names: [], grades: [] } }
 

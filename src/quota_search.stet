@@ -1,23 +1,17 @@
-// Finds the most valuable logs that keep some quotas. From the tip down, it collects the outcomes
-// that the wood above each position allows. Then it goes up from the butt, and takes each log that
-// one of those completes to the best value. So only that second pass has to know about ties.
+// Finds the most valuable logs that keep some quotas.
 
-import ./budget { Budget, TooLarge }
-import ./front { is_within }
+import ./budget { Budget, TooLarge, steps_to_keep_number }
 import ./grade { Log }
-import ./outcomes { Outcome, Outcomes }
 import ./quota { Quota }
 import ./search { Search }
+import ./table { Amounts, Move, Table }
 import ./units { Amount, LengthCm }
 
 // One search, which keeps just these quotas.
-type Round { search: Search, logs_at: [List<Log>], quotas: [Quota] }
+type Round { search: Search, logs_at: [List<Log>], first: Quota, others: [Quota] }
 
-// The wood from x up to the tip allows the first `counts[x]` of the outcomes.
-type Table { outcomes: List<Outcome>, counts: List<Size> }
-
-// This is for making a log's outcome and looking it up.
-const steps_to_try_log = 40
+// Besides what it uses of the other quotas, a move takes about this many numbers.
+const numbers_in_move = 8
 
 // Returns the best logs that keep the quotas, given the best ones without quotas.
 //
@@ -35,10 +29,10 @@ pub fn best_logs_within(
   var budget = Budget.new(max_steps), enforced = List<Quota>()
   logs_at = search.saleable_logs(edit budget)
   while tightest_broken(quotas, logs) is some(broken) {
-    // A Front is quickest with the largest amount first.
+    // A Table is smallest if its first quota has the largest amount.
     enforced.insert(enforced.partition_point(quota => quota.amount > broken.amount), broken)
-    round = Round { search, logs_at, quotas: enforced }
-    logs = round.follow(round.tabulate(edit budget), edit budget)
+    round = Round { search, logs_at, first: enforced[0], others: enforced[1..] }
+    logs = round.best_logs(edit budget)
   }
 
   logs
@@ -53,72 +47,47 @@ fn tightest_broken(quotas: [Quota], logs: [Log]) -> Quota? {
   })
 }
 
-fn Round.amounts(self) -> List<Amount> { @quotas.map(quota => Amount(quota.amount)) }
+fn Round.best_logs(self, edit budget: Budget) -> List<Log> fails TooLarge {
+  moves_at = @moves(edit budget)
+  amounts = Amounts { first: @first.amount, others: @others.map(quota => Amount(quota.amount)) }
+  table = Table.of(moves_at, amounts, edit budget)
 
-fn Round.outcome_of(self, log: Log) -> Outcome {
-  Outcome { value_cents: log.value_cents, used: @quotas.map(quota => Amount(quota.share_of(log))) }
-}
-
-fn Round.tabulate(self, edit budget: Budget) -> Table fails TooLarge {
-  var outcomes = Outcomes.new(@amounts()), counts = List.filled(@logs_at.size + 1, Size(1))
-  for at_cm, logs in reverse @logs_at {
-    budget.spend(logs.size, steps_to_try_log + @quotas.size)
-    for log in logs {
-      outcomes.join(@outcome_of(log), counts[@search.rest_after(log)], edit budget)
-    }
-
-    counts[at_cm] = outcomes.items.size
-  }
-
-  Table { outcomes: outcomes.into_items(), counts }
-}
-
-// Takes the first log that can begin a plan of the best value, and then does the same for the rest.
-fn Round.follow(self, table: Table, edit budget: Budget) -> List<Log> fails TooLarge {
-  by_value = numbers_by_value(table.outcomes)
-  best = table.outcomes.max_by(outcome => outcome.value_cents) else panic("there's always one")
-
-  // The logs that are still to come have to fetch this value, and use no more than this.
-  var due = Outcome { value_cents: best.value_cents, used: @amounts() }
-  var logs = List<Log>(), at_cm: LengthCm = 0
+  var logs = List<Log>(), at_cm: LengthCm = 0, left = copy amounts
   while at_cm < @logs_at.size {
-    if @first_choice(table, by_value, at_cm, due, edit budget) is some((log, rest)) {
-      logs.push(log)
-      due = rest
-      at_cm = @search.rest_after(log)
-    } else {
-      at_cm += 1
-    }
+    (i, after) = table.choose(at_cm, left) else panic("waste is always possible")
+    if @logs_at[at_cm].get(i) is some(log) { logs.push(log) }
+    at_cm = moves_at[at_cm][i].to_cm
+    left = after
   }
 
   logs
 }
 
-// Returns the first log at `at_cm` that can begin what's due, and what would be due after it.
-fn Round.first_choice(
-  self,
-  table: Table,
-  by_value: Map<Int, List<Size>>,
-  at_cm: LengthCm,
-  due: Outcome,
-  edit budget: Budget,
-) -> (Log, Outcome)? fails TooLarge {
-  for log in @logs_at[at_cm] {
-    budget.spend(1, steps_to_try_log + @quotas.size)
-    rest = due.minus(@outcome_of(log)) else continue
-    numbers = by_value.get(rest.value_cents) else continue
-    budget.spend(numbers.size, 1 + @quotas.size)
-    count = table.counts[@search.rest_after(log)]
-    if numbers.any(i => i < count and is_within(table.outcomes[i].used, rest.used)) {
-      return (log, rest)
-    }
+// Each position has a move for each of its logs, and then one for waste, which loses any tie.
+fn Round.moves(self, edit budget: Budget) -> List<List<Move>> fails TooLarge {
+  nothing = Amounts { first: 0, others: List.filled(@others.size, 0) }
+  var moves_at = List<List<Move>>()
+  for at_cm, logs in @logs_at {
+    budget.spend(logs.size + 1, (numbers_in_move + @others.size) * steps_to_keep_number)
+    waste = Move { to_cm: @mark_from(at_cm + 1), value_cents: 0, used: nothing }
+    moves_at.push(logs.map(log => @cutting(log)) + [waste])
   }
 
-  none
+  moves_at.push([])
+  moves_at
 }
 
-fn numbers_by_value(outcomes: [Outcome]) -> Map<Int, List<Size>> {
-  var numbers = Map<Int, List<Size>>()
-  for i, outcome in outcomes { numbers.get_or_insert(outcome.value_cents, []).push(i) }
-  numbers
+fn Round.cutting(self, log: Log) -> Move {
+  others = @others.map(quota => Amount(quota.share_of(log)))
+  Move {
+    to_cm: @mark_from(@search.rest_after(log)),
+    value_cents: log.value_cents,
+    used: Amounts { first: @first.share_of(log), others },
+  }
+}
+
+// Returns the first mark of the grid from `at_cm` up, or else the tip. Moves only end at those, so
+// a coarser grid makes a smaller table.
+fn Round.mark_from(self, at_cm: LengthCm) -> LengthCm {
+  min(at_cm.round_up(@search.spacing.grid_cm), @search.profile.length_cm)
 }
