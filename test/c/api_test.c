@@ -121,6 +121,80 @@ static void any_byte_of_the_input_gives_a_plan_or_a_refusal(void) {
   bucking_drop_Market(&market);
 }
 
+static bucking_QuotaPlanOrRefusal plan_within(
+  const bucking_Market *market, int64_t cm, int64_t mm, const bucking_Quota *quotas, size_t count) {
+  bucking_Diameter ends[] = {{0, mm}, {cm, mm}};
+  bucking_Trunk trunk = {.length_cm = cm, .diameters = {ends, 2, 0}, .defects = {NULL, 0, 0}};
+  return bucking_Market_best_plan_within(
+    market, &trunk, &saw, buyers, (bucking_QuotaSlice){quotas, count});
+}
+
+// Frees the answer, and returns how much it uses of its first quota.
+static int64_t use_of(bucking_QuotaPlanOrRefusal answer) {
+  EXPECT(answer.kind == bucking_QuotaPlanOrRefusal_ok && answer.ok.used.size > 0);
+  int64_t used = answer.ok.used.data[0];
+  bucking_drop_QuotaPlan(&answer.ok);
+  return used;
+}
+
+static void a_quota_is_kept_or_refused(void) {
+  bucking_Market market = market_of(huber);
+  bucking_Quota quotas[] = {
+    {.mill = 0, .unit = bucking_QuotaUnit_liters, .amount = 565},
+    {.mill = 0, .unit = bucking_QuotaUnit_logs, .amount = INT64_MAX},
+  };
+  EXPECT(use_of(plan_within(&market, 900, 300, quotas, 2)) == 283);
+
+  // The last would be logs if it were cut down to a byte.
+  static const int units[] = {2, -1, 257};
+  for (size_t i = 0; i < sizeof units / sizeof units[0]; i++) {
+    quotas[1].unit = units[i];
+    bucking_QuotaPlanOrRefusal answer = plan_within(&market, 900, 300, quotas, 2);
+    EXPECT(answer.kind == bucking_QuotaPlanOrRefusal_failed);
+    EXPECT(says(bucking_explain_refusal(&answer.failed), "quota 2 must be in liters or in logs"));
+  }
+
+  bucking_QuotaPlanOrRefusal unlimited = plan_within(&market, 900, 300, NULL, 0);
+  EXPECT(unlimited.kind == bucking_QuotaPlanOrRefusal_ok && unlimited.ok.used.size == 0);
+  EXPECT(unlimited.ok.plan.value_cents == 2 * 2830);
+  bucking_drop_QuotaPlan(&unlimited.ok);
+  bucking_drop_Market(&market);
+}
+
+static void any_byte_of_a_quotas_numbers_gives_a_plan_or_a_refusal(void) {
+  bucking_Market market = market_of(huber);
+  int64_t numbers[] = {0, 0, 400, bucking_QuotaUnit_liters, 300};
+  for (uint8_t *byte = (uint8_t *)numbers; byte < (uint8_t *)(&numbers + 1); byte++) {
+    uint8_t original = *byte;
+    for (int value = 0; value <= UINT8_MAX; value++) {
+      *byte = (uint8_t)value;
+      bucking_Quota quota = {numbers[0], {true, numbers[1]}, {true, numbers[2]}, numbers[3], numbers[4]};
+      bucking_QuotaPlanOrRefusal answer = plan_within(&market, 801, 300, &quota, 1);
+      if (value == original || answer.kind == bucking_QuotaPlanOrRefusal_ok) {
+        EXPECT(use_of(answer) <= quota.amount);
+      } else {
+        EXPECT(answer.failed.kind == bucking_Refusal_bad_quota);
+        EXPECT(!says(bucking_explain_refusal(&answer.failed), ""));
+      }
+    }
+    *byte = original;
+  }
+  bucking_drop_Market(&market);
+}
+
+// The sanitizer would report any of the search's memory that a refusal left behind.
+static void the_largest_trunk_is_planned_by_logs_but_not_by_liters(void) {
+  bucking_Market market = market_of(huber);
+  bucking_Quota quota = {.mill = 0, .unit = bucking_QuotaUnit_logs, .amount = 20};
+  EXPECT(use_of(plan_within(&market, 20000, 20000, &quota, 1)) == 20);
+
+  quota = (bucking_Quota){.mill = 0, .unit = bucking_QuotaUnit_liters, .amount = 30000000};
+  bucking_QuotaPlanOrRefusal answer = plan_within(&market, 20000, 20000, &quota, 1);
+  EXPECT(answer.kind == bucking_QuotaPlanOrRefusal_failed);
+  EXPECT(answer.failed.kind == bucking_Refusal_search_too_large);
+  bucking_drop_Market(&market);
+}
+
 static bool is_out_of_memory = false;
 static void *allocate(size_t size) { return is_out_of_memory ? NULL : malloc(size); }
 static void *allocate_zeros(size_t size) { return is_out_of_memory ? NULL : calloc(1, size); }
@@ -142,6 +216,8 @@ static void planning_carries_on_after_memory_runs_out(void) {
 static void *plan_many(void *market) {
   for (int64_t cm = 1; cm < 2000; cm += 7) {
     EXPECT(value_of(plan_cylinder(market, cm, 300), cm) == (cm + 1) / 401 * 2830);
+    bucking_Quota one_log = {.mill = 0, .unit = bucking_QuotaUnit_logs, .amount = 1};
+    EXPECT(use_of(plan_within(market, cm, 300, &one_log, 1)) == (cm >= 400));
   }
   return NULL;
 }
@@ -185,6 +261,9 @@ int main(void) {
   mistakes_come_back_as_failures();
   any_byte_of_the_input_gives_a_plan_or_a_refusal();
   a_defect_of_no_known_kind_is_refused();
+  a_quota_is_kept_or_refused();
+  any_byte_of_a_quotas_numbers_gives_a_plan_or_a_refusal();
+  the_largest_trunk_is_planned_by_logs_but_not_by_liters();
   planning_carries_on_after_memory_runs_out();
   threads_share_a_market();
   the_largest_trunk_sells_whole_at_the_highest_price();
