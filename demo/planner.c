@@ -10,7 +10,7 @@
 // A capacity of 0 tells the library that the memory is ours.
 #define LIST(array) {.data = array, .size = COUNT(array), .capacity = 0}
 
-// A mill is offered trunks until it has had the volume in its contract.
+// A mill may have logs up to the volume in its contract.
 typedef struct {
   const char *price_list;
   int64_t agreed_liters, delivered_liters;
@@ -36,7 +36,7 @@ static bucking_Defect rotten_and_crooked[] = {
   {.kind = bucking_DefectKind_bend, .from_cm = 900, .to_cm = 1050, .size = 25},
 };
 
-// The third is the first one's twin, but by then Gruber's contract is filled.
+// The third is the first one's twin, but by then too little is left of Gruber's contract.
 static const bucking_Trunk inventory[] = {
   {.length_cm = 2400, .diameters = LIST(stout), .defects = LIST(crown)},
   {.length_cm = 1900, .diameters = LIST(slender), .defects = LIST(rotten_and_crooked)},
@@ -91,29 +91,46 @@ static void print_plan(const bucking_Market *market, const bucking_Plan *plan) {
   }
 }
 
-static void cut_trunk(const bucking_Market *market, size_t index) {
+// Each quota is what's left of a contract.
+static bucking_QuotaPlan plan_trunk(const bucking_Market *market, const bucking_Trunk *trunk) {
   int64_t buyers[COUNT(contracts)];
-  size_t buyer_count = 0;
+  bucking_Quota quotas[COUNT(contracts)];
   for (size_t mill = 0; mill < COUNT(contracts); mill++) {
-    bool is_open = contracts[mill].delivered_liters < contracts[mill].agreed_liters;
-    if (is_open) buyers[buyer_count++] = (int64_t)mill;
+    buyers[mill] = (int64_t)mill;
+    quotas[mill] = (bucking_Quota){
+      .mill = (int64_t)mill,
+      .unit = bucking_QuotaUnit_liters,
+      .amount = contracts[mill].agreed_liters - contracts[mill].delivered_liters,
+    };
   }
 
-  bucking_PlanOrRefusal plan = bucking_Market_best_plan(
-    market, &inventory[index], &saw, (bucking_IntSlice){buyers, buyer_count});
-  if (plan.kind == bucking_PlanOrRefusal_failed) {
-    stop("no plan", bucking_explain_refusal(&plan.failed));
+  bucking_QuotaPlanOrRefusal answer = bucking_Market_best_plan_within(market, trunk, &saw,
+    (bucking_IntSlice){buyers, COUNT(buyers)}, (bucking_QuotaSlice){quotas, COUNT(quotas)});
+  if (answer.kind == bucking_QuotaPlanOrRefusal_failed) {
+    stop("no plan", bucking_explain_refusal(&answer.failed));
   }
+  return answer.ok;
+}
 
+static void cut_trunk(const bucking_Market *market, size_t index) {
+  bucking_QuotaPlan answer = plan_trunk(market, &inventory[index]);
   printf("Trunk %zu:", index + 1);
-  print_euros(plan.ok.value_cents);
+  print_euros(answer.plan.value_cents);
+  printf(", and the quotas cost");
+  print_euros(answer.value_without_quotas_cents - answer.plan.value_cents);
   putchar('\n');
-  print_plan(market, &plan.ok);
+  print_plan(market, &answer.plan);
 
-  for (size_t i = 0; i < plan.ok.logs.size; i++) {
-    contracts[plan.ok.logs.data[i].mill].delivered_liters += plan.ok.logs.data[i].liters;
+  for (size_t mill = 0; mill < COUNT(contracts); mill++) {
+    contracts[mill].delivered_liters += answer.used.data[mill];
   }
-  bucking_drop_Plan(&plan.ok);
+  bucking_drop_QuotaPlan(&answer);
+}
+
+static void print_contract(const bucking_Market *market, size_t mill) {
+  bucking_Str name = bucking_Market_mill_name(market, (int64_t)mill).value;
+  printf("%.*s has had %" PRId64 " of %" PRId64 " liters\n", (int)name.size, name.data,
+    contracts[mill].delivered_liters, contracts[mill].agreed_liters);
 }
 
 int main(void) {
@@ -121,5 +138,6 @@ int main(void) {
   bucking_Market_new(&market);
   for (size_t i = 0; i < COUNT(contracts); i++) add_price_list(&market, contracts[i].price_list);
   for (size_t i = 0; i < COUNT(inventory); i++) cut_trunk(&market, i);
+  for (size_t i = 0; i < COUNT(contracts); i++) print_contract(&market, i);
   bucking_drop_Market(&market);
 }

@@ -1,16 +1,18 @@
-Trunk 1: 296.21 EUR
-     0 to  520  log 500 cm x 48 cm  149.33 EUR  Schreinerholz Gruber, Fichte A
-   520 to  521  cut
-   521 to 1031  log 500 cm x 42 cm   69.99 EUR  Sägewerk Huber, Fichte B
-  1031 to 1032  cut
-  1032 to 1542  log 500 cm x 35 cm   51.95 EUR  Sägewerk Huber, Fichte B
-  1542 to 1543  cut
-  1543 to 2053  log 500 cm x 26 cm   23.32 EUR  Sägewerk Huber, Fichte C
-  2053 to 2054  cut
-  2054 to 2254  log 200 cm x 17 cm    1.62 EUR  Paletten Moser, Industrieholz
-  2254 to 2255  cut
-  2255 to 2400  waste
-Trunk 2:  66.56 EUR
+Trunk 1: 259.63 EUR, and the quotas cost  36.58 EUR
+     0 to  320  log 300 cm x 49 cm   84.90 EUR  Schreinerholz Gruber, Fichte A
+   320 to  321  cut
+   321 to  831  log 500 cm x 44 cm   76.76 EUR  Sägewerk Huber, Fichte B
+   831 to  832  cut
+   832 to 1342  log 500 cm x 38 cm   61.24 EUR  Sägewerk Huber, Fichte B
+  1342 to 1343  cut
+  1343 to 1753  log 400 cm x 30 cm   24.06 EUR  Sägewerk Huber, Fichte C
+  1753 to 1754  cut
+  1754 to 2164  log 400 cm x 22 cm   11.55 EUR  Sägewerk Huber, Fichte C
+  2164 to 2165  cut
+  2165 to 2365  log 200 cm x 14 cm    1.12 EUR  Paletten Moser, Industrieholz
+  2365 to 2366  cut
+  2366 to 2400  waste
+Trunk 2:  66.56 EUR, and the quotas cost   0.00 EUR
      0 to   79  waste
     79 to   80  cut
     80 to  325  log 240 cm x 33 cm   11.89 EUR  Paletten Moser, Palette
@@ -24,7 +26,7 @@ Trunk 2:  66.56 EUR
   1594 to 1794  log 200 cm x 12 cm    0.83 EUR  Paletten Moser, Industrieholz
   1794 to 1795  cut
   1795 to 1900  waste
-Trunk 3: 233.43 EUR
+Trunk 3: 233.43 EUR, and the quotas cost  62.78 EUR
      0 to   21  waste
     21 to   22  cut
     22 to  532  log 500 cm x 48 cm   91.41 EUR  Sägewerk Huber, Fichte B
@@ -38,3 +40,6 @@ Trunk 3: 233.43 EUR
   2066 to 2266  log 200 cm x 16 cm    1.44 EUR  Paletten Moser, Industrieholz
   2266 to 2267  cut
   2267 to 2400  waste
+Sägewerk Huber has had 4531 of 50000 liters
+Schreinerholz Gruber has had 566 of 800 liters
+Paletten Moser has had 417 of 20000 liters
