@@ -2,7 +2,8 @@
 // a plain Int, so that a slip is a failure that C can report.
 
 import ./grade { Grade, Log }
-import ./units { Liters }
+import ./rules { counts_for, use_of }
+import ./units { Amount, Liters, max_length_cm }
 
 // It covers the logs that match all that it names.
 pub data Quota {
@@ -23,13 +24,20 @@ export const quota_units: [QuotaUnit; 2] = [:liters, :logs]
 
 // Returns how much of the quota a log uses.
 pub fn Quota.share_of(self, log: Log) -> Liters {
+  claim result == counts_for(log, self)
+
   if log.mill != @mill { return 0 }
   if @grade is some(grade) and log.grade != grade { return 0 }
   if @sold_length_cm is some(length_cm) and log.sold_length_cm != length_cm { return 0 }
-  if @unit == Int(QuotaUnit.liters) { log.liters } else { 1 }
+  if @unit == Int(QuotaUnit.logs) { 1 } else { log.liters }
 }
 
-pub fn Quota.used_by(self, logs: [Log]) -> Int { logs.sum(log => Int(@share_of(log))) }
+pub fn Quota.used_by(self, logs: [Log]) -> Amount {
+  proved require logs.size <= max_length_cm
+  claim result == use_of(logs, self)
+
+  logs.sum(log => Int(@share_of(log)))
+}
 
 // Each case holds the index of the quota that's wrong.
 pub type BadQuota =
@@ -51,8 +59,42 @@ BadQuota is Shown {
   }
 }
 
+// The length is listed in the quota's grade, or if it names no grade, in one of its mill's.
+spec fn Quota.is_listed(self, length_cm: Int, grades: [Grade]) -> Bool {
+  any number, grade in grades {
+    (if @grade is some(named) { number == named } else { grade.mill == @mill })
+      and any row in grade.rows { row.length_cm == length_cm }
+  }
+}
+
+pub spec fn Quota.is_valid(self, mill_count: Int, grades: [Grade]) -> Bool {
+  0 <= @mill < mill_count
+    and if @grade is some(number) { 0 <= number < grades.size and grades[number].mill == @mill }
+    and if @sold_length_cm is some(length_cm) { @is_listed(length_cm, grades) }
+    and @amount >= 0
+    and (@unit == Int(QuotaUnit.liters) or @unit == Int(QuotaUnit.logs))
+}
+
+// The quota that this names is wrong in the way that it says.
+pub spec fn BadQuota.is_in(self, quotas: [Quota], mill_count: Int, grades: [Grade]) -> Bool {
+  match self {
+    :unknown_mill(i) => i < quotas.size and not 0 <= quotas[i].mill < mill_count
+    :unknown_grade(i) => quotas.get(i)?.grade is some(number)
+      and not (0 <= number < grades.size and grades[number].mill == quotas[i].mill)
+    :unlisted_length(i) => quotas.get(i)?.sold_length_cm is some(length_cm)
+      and not quotas[i].is_listed(length_cm, grades)
+    :negative_amount(i) => i < quotas.size and quotas[i].amount < 0
+    :unknown_unit(i) => i < quotas.size
+      and quotas[i].unit != Int(QuotaUnit.liters)
+      and quotas[i].unit != Int(QuotaUnit.logs)
+  }
+}
+
 // Fails at the first quota that can't be right.
 pub fn check_quotas(quotas: [Quota], mill_count: Size, grades: [Grade]) fails BadQuota {
+  claim succeeds == every quota in quotas { quota.is_valid(mill_count, grades) }
+  claim if fails bad { bad.is_in(quotas, mill_count, grades) }
+
   for i, quota in quotas {
     if not 0 <= quota.mill < mill_count { fail :unknown_mill(i) }
     if quota.grade is some(number) and grades.get(number)?.mill != quota.mill {

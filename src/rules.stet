@@ -1,8 +1,9 @@
 // Says what makes a plan right, in terms of the trunk as it was measured. The claims on
-// `Market.best_plan` are made of these, and none of them ever runs.
+// `Market.best_plan` and `Market.best_plan_within` are made of these, and none of them ever runs.
 
 import ./grade { Grade, Limits, Log, Price, Row }
 import ./layout { Piece }
+import ./quota { Quota, QuotaUnit }
 import ./scaling
 import ./trunk { Trunk }
 
@@ -72,6 +73,24 @@ pub spec fn is_possible(
 }
 
 pub spec fn worth(logs: [Log]) -> Int { logs.sum(log => log.value_cents) }
+
+// The log matches all that the quota names.
+spec fn is_covered(log: Log, quota: Quota) -> Bool {
+  quota.mill == log.mill
+    and (quota.grade is none or quota.grade == log.grade)
+    and (quota.sold_length_cm is none or quota.sold_length_cm == log.sold_length_cm)
+}
+
+pub spec fn counts_for(log: Log, quota: Quota) -> Int {
+  if not is_covered(log, quota) { return 0 }
+  if quota.unit == Int(QuotaUnit.logs) { 1 } else { log.liters }
+}
+
+pub spec fn use_of(logs: [Log], quota: Quota) -> Int { logs.sum(log => counts_for(log, quota)) }
+
+pub spec fn keeps(logs: [Log], quotas: [Quota]) -> Bool {
+  every quota in quotas { use_of(logs, quota) <= quota.amount }
+}
 
 // The index of the row that prices the log, among the rows of its grade.
 pub spec fn row_number(log: Log, grades: [Grade], trunk: Trunk) -> Int {

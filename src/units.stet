@@ -15,7 +15,8 @@ pub const max_price_cents = 100_000_000
 pub type PriceCents = Int where 0 <= it <= max_price_cents
 
 // These have room for the largest log at the highest price.
-pub type Liters = Int where 0 <= it <= 100_000_000
+pub const max_log_liters = 100_000_000
+pub type Liters = Int where 0 <= it <= max_log_liters
 pub const max_log_cents = 10_000_000_000_000
 pub type LogCents = Int where 0 <= it <= max_log_cents
 
@@ -23,5 +24,5 @@ pub type LogCents = Int where 0 <= it <= max_log_cents
 pub const max_plan_cents = max_length_cm * max_log_cents
 pub type PlanCents = Int where 0 <= it <= max_plan_cents
 
-// A number of liters or of logs, under a quota.
-pub type Amount = Int where it >= 0
+// A number of liters or of logs that one trunk could deliver. No plan breaks a larger quota.
+pub type Amount = Int where 0 <= it <= max_length_cm * max_log_liters
