@@ -2,9 +2,10 @@
 
 import ./budget { Budget, TooLarge, steps_to_keep_number }
 import ./grade { Log }
+import ./moves { Amounts, Move }
 import ./quota { Quota }
 import ./search { Search }
-import ./table { Amounts, Move, Table }
+import ./table { Table }
 import ./units { Amount, LengthCm }
 
 // One search, which keeps just these quotas.
