@@ -6,8 +6,8 @@ import ./budget { Budget, TooLarge, steps_to_keep_number }
 import ./grade { Grade, Log, appraise }
 import ./profile { Profile }
 import ./rules {
-  are_apart, is_ahead, is_possible, is_priced_by, is_sale, meets_limits, row_number, wins_tie,
-  worth,
+  are_apart, are_unambiguous, is_ahead, is_possible, is_priced_by, is_sale, meets_limits,
+  row_number, wins_tie, worth,
 }
 import ./units { LengthCm, max_log_cents }
 
@@ -49,13 +49,37 @@ pub fn best_logs(grades: [Grade], buyers: [Int], profile: Profile, spacing: Spac
   logs
 }
 
+pub spec fn Search.allows(self, log: Log) -> Bool {
+  is_sale(log, @grades, @buyers, @profile.trunk) and log.from_cm % @spacing.grid_cm == 0
+}
+
+pub spec fn Search.are_saleable(self, logs_at: [List<Log>]) -> Bool {
+  logs_at.size == @profile.length_cm and every at_cm, logs in logs_at { @are_all_at(logs, at_cm) }
+}
+
+// These are just the logs that could begin at `at_cm`, in the order in which they win a tie.
+pub spec fn Search.are_all_at(self, logs: [Log], at_cm: Int) -> Bool {
+  every log: Log { logs.has(log) == (@allows(log) and log.from_cm == at_cm) }
+    and every i, log in logs {
+      every j in 0..i { is_ahead(logs[j], log, @grades, @profile.trunk) }
+    }
+}
+
 // Returns every log that could be sold. The item at x has those that begin x cm from the butt, in
 // the order in which they win a tie.
 pub fn Search.saleable_logs(self, edit budget: Budget) -> List<List<Log>> fails TooLarge {
+  proved require every grade in @grades { are_unambiguous(grade.rows) }
+  claim if succeeds { @are_saleable(result) }
+
   is_wanted = @grades.map(grade => @buyers.has(grade.mill))
   var logs_at = List.filled(@profile.length_cm, List<Log>())
   var reach_cm = List.filled(@grades.size, @profile.length_cm)
   for at_cm in reverse 0..@profile.length_cm {
+    invariant @are_reaches_from(reach_cm, at_cm) and logs_at.size == @profile.length_cm
+    invariant every x, logs in logs_at {
+      if x < at_cm { logs.is_empty() } else { @are_all_at(logs, x) }
+    }
+
     @shorten(edit reach_cm, is_wanted, at_cm)
     if at_cm % @spacing.grid_cm == 0 { logs_at[at_cm] = @logs_from(at_cm, reach_cm) }
     budget.spend(logs_at[at_cm].size, numbers_in_log * steps_to_keep_number)
@@ -67,12 +91,20 @@ pub fn Search.saleable_logs(self, edit budget: Budget) -> List<List<Log>> fails 
 fn Search.logs_from(self, at_cm: LengthCm, reach_cm: [LengthCm]) -> List<Log> {
   proved require at_cm < @profile.length_cm and at_cm % @spacing.grid_cm == 0
   proved require @are_reaches_from(reach_cm, at_cm)
+  proved require every grade in @grades { are_unambiguous(grade.rows) }
+  claim @are_all_at(result, at_cm)
 
   var logs = List<Log>()
   for number, grade in @grades {
-    for row in grade.rows {
+    invariant @are_all_before(logs, at_cm, number, 0)
+
+    for i, row in grade.rows {
+      invariant @are_all_before(logs, at_cm, number, i)
+
       if at_cm + row.length_cm + grade.allowance_cm > reach_cm[number] { continue }
-      if appraise(@grades, number, row, @profile, at_cm) is some(log) { logs.push(log) }
+      log = appraise(@grades, number, row, @profile, at_cm) else continue
+      prove @allows(log) and row_number(log, @grades, @profile.trunk) == i
+      logs.push(log)
     }
   }
 

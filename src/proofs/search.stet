@@ -2,10 +2,6 @@
 
 part of search
 
-spec fn Search.allows(self, log: Log) -> Bool {
-  is_sale(log, @grades, @buyers, @profile.trunk) and log.from_cm % @spacing.grid_cm == 0
-}
-
 // A log of this grade that begins at `at_cm` suits a buyer just if it ends by `reach_cm`.
 spec fn Search.is_reach(self, number: Int, at_cm: Int, reach_cm: Int) -> Bool {
   grade = @grades.get(number) else return false
@@ -17,6 +13,20 @@ spec fn Search.is_reach(self, number: Int, at_cm: Int, reach_cm: Int) -> Bool {
 
 spec fn Search.are_reaches_from(self, reach_cm: [LengthCm], at_cm: Int) -> Bool {
   reach_cm.size == @grades.size and every n in 0..@grades.size { @is_reach(n, at_cm, reach_cm[n]) }
+}
+
+// Like `are_all_at`, but it stops short of this row of this grade.
+spec fn Search.are_all_before(self, logs: [Log], at_cm: Int, grade: Int, row: Int) -> Bool {
+  every log: Log {
+    logs.has(log)
+      == (@allows(log)
+        and log.from_cm == at_cm
+        and (log.grade < grade
+          or (log.grade == grade and row_number(log, @grades, @profile.trunk) < row)))
+  }
+    and every i, log in logs {
+      every j in 0..i { is_ahead(logs[j], log, @grades, @profile.trunk) }
+    }
 }
 
 // What the log and the best use of the wood above it are worth together.
