@@ -12,7 +12,8 @@ import ./src/profile { Profile }
 import ./src/quota { BadQuota, Quota, check_quotas }
 import ./src/quota_search { best_logs_within }
 import ./src/rules {
-  add_up, are_needed, are_sawn, are_unambiguous, is_possible, show_logs, wins_tie, worth,
+  add_up, are_needed, are_sawn, are_unambiguous, is_possible, keeps, show_logs, use_of, wins_tie,
+  worth,
 }
 import ./src/search { Search, Spacing, best_logs }
 import ./src/trunk { BadTrunk, Trunk }
@@ -196,6 +197,66 @@ export fn Market.best_plan_within(
   buyers: [Int],
   quotas: [Quota],
 ) -> QuotaPlan fails Refusal {
+  claim terminates
+
+  // What `best_plan` refuses is refused for the same reason.
+  claim if @best_plan(trunk, saw, buyers) fails refusal { fails refusal }
+
+  // Otherwise it's refused for a bad quota, just if there is one. A search is never too large if
+  // the plan without quotas keeps them all.
+  spec are_valid = every quota in quotas { quota.is_valid(@mill_names.size, @grades) }
+  claim if succeeds { are_valid }
+  claim if @best_plan(trunk, saw, buyers) returns unlimited {
+    if fails refusal {
+      match refusal {
+        :bad_quota(bad) => not are_valid and bad.is_in(quotas, @mill_names.size, @grades)
+        :search_too_large => are_valid and not keeps(unlimited.logs, quotas)
+        else => false
+      }
+    }
+  }
+
+  // No plan goes over a quota, and the use that it reports is exact.
+  claim if succeeds {
+    result.used.size == quotas.size and every i, quota in quotas {
+      result.used[i] == use_of(result.plan.logs, quota) and result.used[i] <= quota.amount
+    }
+  }
+
+  // Logs, saw cuts and waste add up exactly to the trunk's length.
+  claim if succeeds {
+    add_up(result.plan.pieces, trunk.length_cm)
+      and show_logs(result.plan.pieces, result.plan.logs)
+      and are_sawn(result.plan.pieces, saw.kerf_cm)
+      and are_needed(result.plan.pieces, trunk.length_cm, saw.kerf_cm)
+  }
+
+  // Every log meets its buyer's limits along its whole length, and the total is what they pay.
+  claim if succeeds {
+    is_possible(result.plan.logs, @grades, buyers, trunk, saw.grid_cm, saw.kerf_cm)
+      and result.plan.value_cents == worth(result.plan.logs)
+  }
+
+  // No other plan on the same grid that keeps the quotas is worth more, or would win a tie.
+  claim if succeeds {
+    every rival: List<Log> {
+      if is_possible(rival, @grades, buyers, trunk, saw.grid_cm, saw.kerf_cm)
+          and keeps(rival, quotas) {
+        worth(rival) <= result.plan.value_cents
+          and if worth(rival) == result.plan.value_cents {
+            wins_tie(result.plan.logs, rival, @grades, trunk)
+          }
+      }
+    }
+  }
+
+  // The value without quotas is `best_plan`'s, and quotas never seem to earn the forester money.
+  claim if @best_plan(trunk, saw, buyers) returns unlimited {
+    if succeeds {
+      result.plan.value_cents <= result.value_without_quotas_cents == unlimited.value_cents
+    }
+  }
+
   unlimited = @best_plan(trunk, saw, buyers)
   check_quotas(quotas, @mill_names.size, @grades) catch bad { fail :bad_quota(bad) }
 
