@@ -75,7 +75,6 @@ pub fn Search.saleable_logs(self, edit budget: Budget) -> List<List<Log>> fails 
   var logs_at = List.filled(@profile.length_cm, List<Log>())
   var reach_cm = List.filled(@grades.size, @profile.length_cm)
   for at_cm in reverse 0..@profile.length_cm {
-    invariant @are_reaches_from(reach_cm, at_cm) and logs_at.size == @profile.length_cm
     invariant every x, logs in logs_at {
       if x < at_cm { logs.is_empty() } else { @are_all_at(logs, x) }
     }

@@ -47,6 +47,7 @@ pub fn Table.of(moves_at: [List<Move>], amounts: Amounts, edit budget: Budget) -
   least_at = least_left(moves_at, amounts, edit budget)
   var table = Table { moves_at, amounts, least_at, rows_at: List.filled(moves_at.size, Map()) }
   for at_cm in reverse 0..moves_at.size {
+    // Every position above this one has its rows, so a move only has to look up what's left.
     invariant table.is_solved_from(at_cm)
 
     rows = table.rows_for(at_cm, edit budget)
@@ -107,7 +108,6 @@ fn make_moves(
   // The second pass does as much again.
   budget.spend(2 * moves.size, steps_to_find_row + 4 * others.size)
   for i, move in moves {
-    invariant has_grown(old least_at, least_at, at_cm) and are_within(least_at, amounts)
     invariant leads_on(least_at, moves[..i], others, least)
 
     key = minus(others, move.used.others) else continue

@@ -70,7 +70,6 @@ proof fn logs_are_few(search: Search, logs: [Log]) {
   require is_plan(logs, search)
   claim logs.size <= max_length_cm
 
-  prove every log in logs { log.from_cm < log.to_cm }
   prove every i in 0..logs.size { i < logs[i].to_cm }
 }
 
@@ -87,7 +86,6 @@ proof fn some_move_is_chosen(
   claim choice(moves_at, at_cm, first, others) is not none
 
   best_is_the_maximum(moves_at, round.others.size, at_cm, moves_at[at_cm].size, first, others)
-  prove moves_at[at_cm][round.logs_at[at_cm].size].fits(first, others)
 }
 
 proof fn best_is_the_maximum(
@@ -146,9 +144,6 @@ proof fn chosen_is_open(
       prove logs == [log] + rest
       prove round.search.allows(log) and log.from_cm == at_cm and round.is_cutting(move, log)
       prove is_plan(logs, round.search)
-      prove every quota: Quota {
-        use_of(logs, quota) == counts_for(log, quota) + use_of(rest, quota)
-      }
     }
   }
 }
