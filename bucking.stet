@@ -63,7 +63,9 @@ pub type Refusal =
   | bad_quota(BadQuota)
   | search_too_large
 
-// README.md says what this comes to in time and in memory.
+// README.md says what this comes to in time and in memory. One quota in liters with one in logs
+// must never reach it on the demo's lists. On a trunk of 30 m, those would take under 2.5 billion
+// steps even if every row could have its thickest log at every centimeter.
 const max_search_steps = 3_000_000_000
 
 export fn Market.new() -> Market { Market { mill_names: [], grades: [] } }

@@ -44,3 +44,7 @@ test "a quota that can't be right is refused, with its index" {
   expect check(in_logs(-1, 0)) fails :negative_amount(1)
   expect check(Quota { ..in_logs(1, 0), unit: each(-1, 2, 256) }) fails :unknown_unit(1)
 }
+
+test "of several bad quotas, the first is reported" {
+  expect check_quotas([in_logs(-1, 0), in_logs(1, 7)], 1, []) fails :negative_amount(0)
+}

@@ -15,8 +15,7 @@ pub type Table {
   moves_at: [List<Move>],
   // What there is of each quota at the butt.
   amounts: read Amounts,
-  // For each position, what can be left there of the other quotas, and then how little of the
-  // first.
+  // For each position, what can be left of the other quotas, and with that how little of the first.
   least_at: List<Map<List<Amount>, Amount>>,
   rows_at: List<Map<List<Amount>, Row>>,
 }
@@ -57,6 +56,7 @@ pub fn Table.of(moves_at: [List<Move>], amounts: Amounts, edit budget: Budget) -
   table
 }
 
+// Goes up from the butt, and makes every move from whatever the moves below may have left.
 fn least_left(
   moves_at: [List<Move>],
   amounts: Amounts,
