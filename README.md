@@ -1,5 +1,5 @@
 # Where to Cut the Trunk
-A library for C programs, named `bucking`. It compiles sawmills' price lists and their limits on knots, rot and bend. Given a felled trunk's diameters and defects, it returns the most valuable cuts, the buyer for each log and the total value.
+A library for C programs, named `bucking`. It compiles sawmills' price lists and their limits on knots, rot and bend. Given a felled trunk's diameters and defects, it returns the most valuable cuts, the buyer for each log and the total value. It can also keep a plan within what's left of each contract.
 
 ## Try it
 ```sh
@@ -7,9 +7,9 @@ stet build --lib c bucking.stet -o dist/c
 cc -O2 -iquote dist/c demo/planner.c dist/c/libbucking.a -pthread -o dist/planner
 dist/planner
 ```
-demo/planner.c keeps three trunks and three contracts, and prints plans such as this:
+demo/planner.c keeps three trunks and three contracts. It passes what's left of the contracts as quotas, and prints plans such as this:
 ```text
-Trunk 2:  66.56 EUR
+Trunk 2:  66.56 EUR, and the quotas cost   0.00 EUR
      0 to   79  waste
     79 to   80  cut
     80 to  325  log 240 cm x 33 cm   11.89 EUR  Paletten Moser, Palette
@@ -79,12 +79,54 @@ int main(void) {
 - Positions are in centimeters from the butt. Diameters are in millimeters under bark, from one at the butt to one at the tip, and the trunk tapers evenly between them.
 - A knot spoils at least as much of the trunk's length as its own diameter, and is taken to lie in the middle of the stretch that's given. If that stretch is shorter than the diameter, it grows at both ends by the same whole number of centimeters: the fewest that make it long enough. So a knot of 90 mm from 410 to 411 counts from 406 to 415. What would lie beyond the butt or the tip is dropped, and measurements are checked as they were given.
 - Any other knot counts as it's given, and so do rot and bend, so give those the whole stretch that they spoil. A log may begin or end exactly where the stretch that counts does.
-- `buyers` are the mills that may have this trunk's logs, so leave out one whose contract is filled.
+- `buyers` are the mills that may have this trunk's logs, in any amount. To limit that, see Quotas.
 - Each log begins at a multiple of `grid_cm`. `kerf_cm` is the width of a saw cut.
 - A plan has `logs`, for the inventory, and `pieces`, which is the whole trunk as logs, saw cuts and waste. dist/c/bucking.h describes each field.
 - Several threads may plan with one market, as long as none is adding a list.
 
 A trunk of 30 m, with 40 grades of 5 lengths each, takes about 5 ms on a grid of 1 cm, and under 1 ms on one of 10 cm. Every grade in the market takes time, even if its mill isn't a buyer, so make a new market once old lists pile up.
+
+## Quotas
+A quota is the most that one trunk may deliver to a mill. The library remembers nothing, so pass what's left of each contract or order with each trunk. This goes on from the example above:
+```c
+bucking_Quota quotas[] = {
+  // 400 liters are left of the contract.
+  {.mill = mill.ok, .unit = bucking_QuotaUnit_liters, .amount = 400},
+  // Six more logs of 400 cm are on order.
+  {.mill = mill.ok, .sold_length_cm = {true, 400}, .unit = bucking_QuotaUnit_logs, .amount = 6},
+};
+bucking_QuotaPlanOrRefusal answer =
+  bucking_Market_best_plan_within(&market, &trunk, &saw, buyers, (bucking_QuotaSlice){quotas, 2});
+if (answer.kind != bucking_QuotaPlanOrRefusal_ok) return 1;  // bucking_explain_refusal says why.
+
+printf("%lld liters, %lld of %lld cents\n", (long long)answer.ok.used.data[0],
+  (long long)answer.ok.plan.value_cents,
+  (long long)answer.ok.value_without_quotas_cents);  // 385 liters, 3850 of 7520 cents
+bucking_drop_QuotaPlan(&answer.ok);
+```
+- A quota names a mill, and may also name a `grade`, a `sold_length_cm` (without the allowance), or both. It covers the logs that match all that it names, and a log counts against every quota that covers it.
+- A grade's number is the one that a log has. Grades are numbered from 0 through the whole market, in the order in which they were added, and `bucking_Market_grade_name` gives each one's name.
+- The `amount` is in logs, or in the rounded liters that are paid for. It may be 0 or as large as `INT64_MAX`, and may be reached exactly.
+- Quotas may overlap or repeat, in any order. A quota doesn't make its mill a buyer, and a buyer with no quota takes any amount.
+- The answer has the most valuable `plan` that keeps every quota, how much of each is `used`, in the order given, and `value_without_quotas_cents`. If that's far more than the plan's value, the trunk may be better kept for the next contract.
+- A quota is refused, even if its mill isn't a buyer, if that mill doesn't exist, if the grade isn't one of that mill's, if the length isn't listed in the grade (or with no grade, in any of the mill's), if the amount is negative, or if the unit is neither of the two. The message gives the quota's number, counted from 1.
+
+### When the search is too large
+A search may take 3 billion steps. Trying one log against one amount is a step, and storing a number counts as 32, so the limit comes to a few seconds and about 800 MB. Past it, the call is refused with `bucking_Refusal_search_too_large`, and never gives a lesser plan. The count doesn't depend on the machine, so the same input always gets the same answer.
+
+Only a quota that the best plan so far has broken is added to the search. So there's no such refusal if the plan without quotas keeps them all, and a quota that no plan could break takes no steps.
+
+These times are for the demo's lists, a grid of 1 cm, and trunks up to 30 m long and 80 cm thick.
+| Quotas | Answer | Longest time seen |
+|-|-|-|
+| One in liters with one in logs | A plan within 2 s | 0.5 s, and under 0.1 s for a usual trunk |
+| Three in logs | A plan within 2 s | 0.1 s |
+| Any other 50 or fewer | A plan or a refusal within 10 s and 1 GB | 2.4 s, with under 700 MB |
+
+What reaches the limit is nearly always two or more tight quotas in liters, since their amounts multiply. After such a refusal, you can:
+- Use a coarser grid. One of 10 cm takes about a tenth of the steps.
+- Leave a mill whose contract is nearly filled out of `buyers` for this trunk.
+- Give an order in logs instead of liters, or keep the trunk until there's a new contract.
 
 ## What's proved
 These hold for every text that's given as a price list. src/list_rules.stet defines the format, and each mistake.
@@ -100,7 +142,15 @@ These hold for every trunk and every market. src/rules.stet and src/trunk.stet d
 - No other plan on the same grid, with the same saw and buyers, is worth more. Of those that are worth the same, it's the one that NOTES.md says wins the tie.
 - A plan is refused just when a measurement, the saw or a buyer's number is invalid, and the refusal names one that is.
 
-No price list or measurement makes the library panic, and adding a list and planning always end.
+These hold under any quotas. src/rules.stet and src/quota.stet define their terms.
+- No plan goes over a quota, and the use that it reports is exact.
+- The first three rules for trunks, above, hold too: the pieces add up, every log meets its buyer's limits, and each is priced as its list says.
+- No other plan on the same grid that keeps the quotas is worth more, and ties are settled in the same way.
+- The value without quotas is that of `best_plan`'s answer, and is never less than the plan's.
+- What `best_plan` refuses is refused for the same reason. Otherwise the call is refused for a bad quota just when there is one, and the refusal names a quota and a mistake that it really has.
+- The only other refusal is that the search is too large, and that's never given if the plan without quotas keeps them all. That any other search fits within the limit is only tested.
+
+No price list, measurement or quota makes the library panic, and adding a list and planning always end.
 
 The proofs stop at the values that `Market`'s functions return. They don't say which mistake is reported if there are several, or how long a call takes.
 
@@ -108,9 +158,11 @@ The proofs stop at the values that `Market`'s functions return. They don't say w
 - The messages of `explain_price_list` and `explain_refusal`, including the numbers in them. A test has each one word for word.
 - That a list with several mistakes is refused for the same one, whichever line ends it has.
 - That the keywords are spelled as they are above, and that a trunk's measurements have the ranges in NOTES.md. The proofs take those from the code.
+- The times in the table for quotas, and that its first two rows always get a plan. test/c/quota_speed.c tries about a hundred trunks. The memory was measured by hand.
+- That the quotas' order, a repeated quota and one that no plan could break make no difference to whether a search is too large.
 - The C interface and the demo, including memory, threads, the largest trunk, and that it lets any measurement through to be checked.
 
-The tests also make up mills and small trunks, write the mills' lists as text, and compare every log with a model that tries every plan.
+The tests also make up mills and small trunks, write the mills' lists as text, and compare every log with a model that tries every plan, with quotas and without.
 
 ## What can end the process
 Running out of memory does, and so does giving `explain_price_list` or `explain_refusal` a value that the library couldn't have made. To carry on instead, compile dist/c/bucking_rt.c too, and make the call like this:
