@@ -1,11 +1,11 @@
 # Notes
 
 ## Open questions
-There are none.
+- Would a mill take unpaid extra wood that's outside its limits? The ticket for the overlength doesn't mention limits, but rule 2 covers a log's whole length. So for now a log doesn't run on if any of the extra wood is too thin, too thick, or has a defect that's over the limit of the grade that it's sold as. That disc is sawn off, and the cut isn't saved.
 
 ## Rules that must always hold
 1. Logs, saw cuts and waste add up exactly to the trunk's length in centimeters, and no wood is counted twice.
-2. Every log meets its buyer's limits along its whole length. It holds no part of a knot that's over its buyer's limit, counted over the stretch that README.md gives.
+2. Every log meets its buyer's limits along its whole length, including any wood that's left on to save a cut. It holds no part of a knot that's over its buyer's limit, counted over the stretch that README.md gives.
 3. No other plan that keeps to this, and to any quotas, on the same cutting grid is worth more. A search that's too large is refused, and never gives a lesser plan.
 4. The total is what the buyers' price lists say that they pay for those logs.
 5. No log goes to a mill that isn't buying.
@@ -14,9 +14,13 @@ There are none.
 8. No plan goes over a quota, and the use that it reports is exact. Rules 1, 2, 4 and 5 hold under quotas too.
 9. A search is never refused as too large if the plan without quotas keeps them all, nor because of a quota that no plan for that trunk could break.
 10. The same input always gets the same answer, and the order of the quotas doesn't change the cuts.
+11. An overlength never changes which logs are sold, where they begin, or what they fetch. The extra wood counts against no quota.
+12. No log is longer than its sold length, its allowance and the overlength together.
 
 ## Other rules
-- Every log begins a whole number of grid steps from the butt. It ends where its length says, so a coarse grid leaves thin discs of waste between logs.
+- Every log begins a whole number of grid steps from the butt. It ends where its length says, so a coarse grid leaves thin discs of waste between logs, unless the overlength lets it run on.
+- A log runs on to one saw cut below the next log, or the last one to the tip, if that adds no more than the overlength, which is from 0 to 50 cm. It goes all the way or not at all, and nothing is added to its lower end.
+- Ties are settled before any log runs on, so of two plans that are worth the same, the winner may be the one that takes more cuts.
 - Bend is a marked stretch of the trunk, and a log that holds any of that stretch has all of that bend. A cut through a crook doesn't straighten the halves.
 - A log is paid by the cubic meter, from its sold length and the diameter under bark at the middle of that length, rounded down to whole centimeters (Huber's formula).
 - The library knows no species. The planning program handles them by choosing which price lists apply to each trunk.
@@ -35,6 +39,6 @@ There are none.
 - A price has a point or a comma before at most two decimals, and no separator for thousands. A price of 0 is refused, and so are a length that's listed twice in a grade and columns that overlap.
 - Two grades in one list can't have the same name. Names are compared exactly, so `B` and `b` are two grades. A mill whose allowance or limits depend on the length needs a name for each, such as `B kurz` and `B lang`.
 - A column may hold just one diameter, as `20-20` does, and `thickest` may equal `thinnest`.
-- Only one mistake is reported at a time. A line that's missing from a grade is reported at its `grade` line, and a repeated line where it's repeated. Messages count lines, diameters, defects, buyers and quotas from 1. The saw, the buyers and the trunk are checked before the quotas, and those in the order given.
+- Only one mistake is reported at a time. A line that's missing from a grade is reported at its `grade` line, and a repeated line where it's repeated. Messages count lines, diameters, defects, buyers and quotas from 1. The saw, the buyers and the trunk are checked before the quotas, and those in the order given. The overlength is checked straight after the kerf.
 - To rule out overflow, lengths go up to 200 m, diameters and knots to 20 m, bend to 1000 mm/m and prices to a million euros a cubic meter. A larger number is refused.
 - A market's lists can't be changed or removed. For new prices, add the new list and stop naming the old one as a buyer, or make a new market. Each list slows every plan down, even if it's not a buyer.
