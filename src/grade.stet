@@ -51,6 +51,17 @@ pub fn Limits.allow(self, profile: Profile, at_cm: Int) -> Bool {
     and profile.flaws[at_cm].are_within(@flaws)
 }
 
+// Tells whether every centimeter of wood between two positions is within the limits.
+pub fn Limits.allow_between(self, profile: Profile, from_cm: LengthCm, to_cm: Int) -> Bool {
+  require to_cm <= profile.length_cm
+
+  for at_cm in from_cm..to_cm {
+    if not @allow(profile, at_cm) { return false }
+  }
+
+  true
+}
+
 // Returns the log that a row's length would give at `from_cm`, or none if the row has no price for
 // its thickness. It's up to the caller to check the grade's limits.
 pub fn appraise(

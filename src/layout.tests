@@ -1,16 +1,4 @@
-fn log_between(from_cm: LengthCm, to_cm: LengthCm) -> Log {
-  Log {
-    from_cm,
-    to_cm,
-    mill: 0,
-    grade: 0,
-    sold_length_cm: to_cm - from_cm,
-    middle_cm: 30,
-    liters: 1,
-    price_cents: 1000,
-    value_cents: 1,
-  }
-}
+import ./samples { log_between }
 
 // Lays logs out on a trunk of 100 cm.
 fn laid_out(spans: [(Int, Int)], kerf_cm: LengthCm = 2) -> Text {

@@ -1,9 +1,10 @@
 // Builds the values that several modules' tests need.
 
-import ./grade { Grade, Limits, Price, Row }
+import ./grade { Grade, Limits, Log, Price, Row }
 import ./profile { Flaws }
 import ./quota { Quota, QuotaUnit }
 import ./trunk { Defect, DefectKind, Diameter, Trunk }
+import ./units { LengthCm }
 
 // Returns a trunk that tapers evenly.
 pub fn cone(length_cm: Int, butt_mm: Int, tip_mm: Int, defects: [Defect] = []) -> Trunk {
@@ -41,6 +42,20 @@ pub fn flat_grade(mill: Size, rows: [(Int, Int)]) -> Grade {
       length_cm,
       prices: [Price { thinnest_cm: 0, thickest_cm: 2000, cents }],
     }),
+  }
+}
+
+pub fn log_between(from_cm: LengthCm, to_cm: LengthCm) -> Log {
+  Log {
+    from_cm,
+    to_cm,
+    mill: 0,
+    grade: 0,
+    sold_length_cm: to_cm - from_cm,
+    middle_cm: 30,
+    liters: 1,
+    price_cents: 1000,
+    value_cents: 1,
   }
 }
 

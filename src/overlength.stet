@@ -1,0 +1,25 @@
+// Leaves a thin disc of waste on a log's upper end, which saves the cut that would take it off.
+
+import ./grade { Grade, Log }
+import ./profile { Profile }
+import ./units { LengthCm }
+
+// Returns the logs with their real ends. Each runs on to one saw cut below the next, or to the tip,
+// if that adds no more than `overlength_cm` and its grade allows all of the extra wood.
+pub fn run_on(
+  logs: [Log],
+  grades: [Grade],
+  profile: Profile,
+  kerf_cm: LengthCm,
+  overlength_cm: LengthCm,
+) -> List<Log> {
+  var longer = List<Log>()
+  for i, log in logs {
+    end_cm = if logs.get(i + 1) is some(next) { next.from_cm - kerf_cm } else { profile.length_cm }
+    can_run_on = end_cm - log.to_cm <= overlength_cm
+      and grades[log.grade].limits.allow_between(profile, log.to_cm, end_cm)
+    longer.push(if can_run_on { Log { ..log, to_cm: end_cm } } else { log })
+  }
+
+  longer
+}
