@@ -7,6 +7,7 @@ import ./src/grade { Grade, Log }
 import ./src/layout { Piece, pieces_around }
 import ./src/list_lines { BadPriceList, read_lines }
 import ./src/list_rules { has_mistake, is_mill_of, is_valid }
+import ./src/overlength { run_on }
 import ./src/price_list
 import ./src/profile { Profile }
 import ./src/quota { BadQuota, Quota, check_quotas }
@@ -35,7 +36,10 @@ pub type Market { mill_names: List<Text>, grades: List<Grade> }
   }
 
 // Logs begin at multiples of `grid_cm` from the butt. A cut turns `kerf_cm` of wood into sawdust.
-pub data Saw { grid_cm: Int, kerf_cm: Int }
+// Up to `overlength_cm` may be left on a log's upper end to save a cut.
+pub data Saw { grid_cm: Int, kerf_cm: Int, overlength_cm: Int = 0 }
+
+const max_overlength_cm = 50
 
 pub data Plan {
   // The logs to sell, in order from the butt.
@@ -54,7 +58,7 @@ pub data QuotaPlan {
 }
 
 // Why there's no plan. `unknown_buyer` holds an index into the list of buyers. Only a call with
-// quotas gives the last two.
+// quotas gives `bad_quota` or `search_too_large`. A new case goes last, so that C's numbers stay.
 pub type Refusal =
   | bad_trunk(BadTrunk)
   | grid_out_of_range
@@ -62,6 +66,7 @@ pub type Refusal =
   | unknown_buyer(Size)
   | bad_quota(BadQuota)
   | search_too_large
+  | overlength_out_of_range
 
 // README.md says what this comes to in time and in memory. One quota in liters with one in logs
 // must never reach it on the demo's lists. On a trunk of 30 m, those would take under 2.5 billion
@@ -129,6 +134,7 @@ export fn Market.best_plan(self, trunk: Trunk, saw: Saw, buyers: [Int]) -> Plan 
     == (trunk.is_well_measured()
       and 1 <= saw.grid_cm <= max_length_cm
       and 0 <= saw.kerf_cm <= max_length_cm
+      and 0 <= saw.overlength_cm <= 50
       and every mill in buyers { 0 <= mill < @mill_names.size })
 
   // A refusal names something that really is wrong.
@@ -137,6 +143,7 @@ export fn Market.best_plan(self, trunk: Trunk, saw: Saw, buyers: [Int]) -> Plan 
       :bad_trunk(bad) => trunk.has_mistake(bad)
       :grid_out_of_range => not 1 <= saw.grid_cm <= max_length_cm
       :kerf_out_of_range => not 0 <= saw.kerf_cm <= max_length_cm
+      :overlength_out_of_range => not 0 <= saw.overlength_cm <= 50
       :unknown_buyer(i) => i < buyers.size and not 0 <= buyers[i] < @mill_names.size
       :bad_quota(_) | :search_too_large => false
     }
@@ -175,20 +182,9 @@ export fn Market.best_plan(self, trunk: Trunk, saw: Saw, buyers: [Int]) -> Plan 
     }
   }
 
-  if not 1 <= saw.grid_cm <= max_length_cm { fail :grid_out_of_range }
-  if not 0 <= saw.kerf_cm <= max_length_cm { fail :kerf_out_of_range }
-  if buyers.find_where(mill => not 0 <= mill < @mill_names.size) is some(index) {
-    fail :unknown_buyer(index)
-  }
-
-  profile = Profile.of(trunk) catch bad { fail :bad_trunk(bad) }
+  profile = @check_input(trunk, saw, buyers)
   spacing = Spacing { grid_cm: saw.grid_cm, kerf_cm: saw.kerf_cm }
-  logs = best_logs(@grades, buyers, profile, spacing)
-  Plan {
-    logs,
-    pieces: pieces_around(logs, profile.length_cm, spacing.kerf_cm),
-    value_cents: logs.sum(log => log.value_cents),
-  }
+  @plan_for(best_logs(@grades, buyers, profile, spacing), profile, saw)
 }
 
 // Returns the most valuable way to cut a trunk for `buyers` that keeps every quota.
@@ -259,24 +255,42 @@ export fn Market.best_plan_within(
     }
   }
 
-  unlimited = @best_plan(trunk, saw, buyers)
+  profile = @check_input(trunk, saw, buyers)
   check_quotas(quotas, @mill_names.size, @grades) catch bad { fail :bad_quota(bad) }
 
-  profile = Profile.of(trunk) catch _ { panic("best_plan has checked the trunk") }
   spacing = Spacing { grid_cm: saw.grid_cm, kerf_cm: saw.kerf_cm }
+  unlimited = best_logs(@grades, buyers, profile, spacing)
   search = Search { grades: @grades, buyers, profile, spacing }
-  logs = best_logs_within(search, quotas, unlimited.logs, max_search_steps) catch _ {
+  logs = best_logs_within(search, quotas, unlimited, max_search_steps) catch _ {
     fail :search_too_large
   }
 
   QuotaPlan {
     used: quotas.map(quota => quota.used_by(logs)),
-    plan: Plan {
-      logs,
-      pieces: pieces_around(logs, profile.length_cm, spacing.kerf_cm),
-      value_cents: logs.sum(log => log.value_cents),
-    },
-    value_without_quotas_cents: unlimited.value_cents,
+    plan: @plan_for(logs, profile, saw),
+    value_without_quotas_cents: unlimited.sum(log => log.value_cents),
+  }
+}
+
+// Returns the trunk's profile, or fails at the first mistake in the saw, the buyers or the trunk.
+fn Market.check_input(self, trunk: Trunk, saw: Saw, buyers: [Int]) -> Profile fails Refusal {
+  if not 1 <= saw.grid_cm <= max_length_cm { fail :grid_out_of_range }
+  if not 0 <= saw.kerf_cm <= max_length_cm { fail :kerf_out_of_range }
+  if not 0 <= saw.overlength_cm <= max_overlength_cm { fail :overlength_out_of_range }
+  if buyers.find_where(mill => not 0 <= mill < @mill_names.size) is some(index) {
+    fail :unknown_buyer(index)
+  }
+
+  Profile.of(trunk) catch bad { fail :bad_trunk(bad) }
+}
+
+// Gives the chosen logs their real ends, and lays out the cuts and the waste around them.
+fn Market.plan_for(self, chosen: [Log], profile: Profile, saw: Saw) -> Plan {
+  logs = run_on(chosen, @grades, profile, saw.kerf_cm, saw.overlength_cm)
+  Plan {
+    logs,
+    pieces: pieces_around(logs, profile.length_cm, saw.kerf_cm),
+    value_cents: chosen.sum(log => log.value_cents),
   }
 }
 
@@ -289,6 +303,7 @@ export fn explain_refusal(refusal: Refusal) -> Text {
     :bad_trunk(bad) => "{bad}"
     :grid_out_of_range => "the grid must be from 1 to {max_length_cm} cm"
     :kerf_out_of_range => "the saw's kerf must be from 0 to {max_length_cm} cm"
+    :overlength_out_of_range => "the saw's overlength must be from 0 to {max_overlength_cm} cm"
     :unknown_buyer(i) => "buyer {i + 1} isn't the number of a mill"
     :bad_quota(bad) => "{bad}"
     :search_too_large => "these quotas make the search too large: use fewer, or a coarser grid"

@@ -123,6 +123,7 @@ test "a quota may name a length that's listed with no price" {
 test explain_refusal {
   :grid_out_of_range                     => "the grid must be from 1 to 20000 cm"
   :kerf_out_of_range                     => "the saw's kerf must be from 0 to 20000 cm"
+  :overlength_out_of_range               => "the saw's overlength must be from 0 to 50 cm"
   :unknown_buyer(1)                      => "buyer 2 isn't the number of a mill"
   :bad_trunk(:length_out_of_range)       => "the trunk's length must be from 1 to 20000 cm"
   :bad_trunk(:butt_not_measured)         => "the first diameter must be at the butt, at 0 cm"

@@ -15,7 +15,7 @@ pub data Grade {
   rows: List<Row>,
 }
 
-// These hold at every point of a log, including its allowance.
+// These hold at every point of a log, including its allowance and any wood that's left on.
 pub data Limits { thinnest_mm: DiameterMm, thickest_mm: DiameterMm, flaws: Flaws }
 
 // The prices for logs of one length.
@@ -26,7 +26,8 @@ pub data Price { thinnest_cm: DiameterCm, thickest_cm: DiameterCm, cents: PriceC
 
 // A log, with its buyer and what's needed to write the invoice.
 pub data Log {
-  // Where it begins and ends, in centimeters from the butt. This includes the allowance.
+  // Where it begins and ends, in centimeters from the butt. This includes the allowance, and any
+  // wood that's left on to save a cut.
   from_cm: LengthCm,
   to_cm: LengthCm,
   // The numbers of the mill that buys it, and of the grade that it's sold as.

@@ -1,31 +1,15 @@
 // The forester's own cases for quotas, with the demo's three price lists.
 
-import ../bucking { Market, QuotaPlan, Refusal, Saw }
+import ../bucking { QuotaPlan, Refusal, Saw }
 import ../src/quota { Quota }
-import ../src/samples { cone, defect, in_liters, in_logs, measured }
+import ../src/samples { cone, in_liters, in_logs, measured }
 import ../src/trunk { Trunk }
-
-const huber_list: [u8] = embed "../demo/price_lists/huber.txt"
-const gruber_list: [u8] = embed "../demo/price_lists/gruber.txt"
-const moser_list: [u8] = embed "../demo/price_lists/moser.txt"
-
-const huber = 0
-const gruber = 1
-const moser = 2
-
-const fichte_b = 0
-const fichte_c = 1
-const fichte_a = 2
-const palette = 3
-const industrieholz = 4
+import ./demo {
+  demo_market, fichte_a, fichte_b, fichte_c, first_trunk, gruber, huber, industrieholz, moser,
+  palette,
+}
 
 const saw = Saw { grid_cm: 1, kerf_cm: 1 }
-
-fn demo_market() -> Market {
-  var market = Market.new()
-  for list in [huber_list, gruber_list, moser_list] { _ = market.add_price_list(list) }
-  market
-}
 
 fn plain_trunk() -> Trunk { cone(1021, 300, 300) }
 
@@ -44,12 +28,7 @@ fn values_of(answer: QuotaPlan) -> (Int, Int) {
 }
 
 test "Gruber gets a shorter log when 800 liters are left of the contract" {
-  trunk = Trunk {
-    ..measured(2400, [(0, 560), (130, 500), (1000, 400), (1800, 260), (2400, 110)]),
-    defects: [defect(:knot, 700, 1600, 30), defect(:knot, 1600, 2400, 55)],
-  }
-
-  answer = plan_for(trunk, [in_liters(800, gruber)])
+  answer = plan_for(first_trunk(), [in_liters(800, gruber)])
   expect logs_of(answer) == [
     (fichte_a, 0, 320),
     (fichte_b, 321, 831),

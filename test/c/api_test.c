@@ -101,7 +101,7 @@ static void any_byte_of_the_input_gives_a_plan_or_a_refusal(void) {
     bucking_Diameter ends[2];
     bucking_Defect defect;
     bucking_Saw saw;
-  } input = {500, 0, {{0, 300}, {500, 250}}, {bucking_DefectKind_rot, 0, 50, 5}, {10, 1}};
+  } input = {500, 0, {{0, 300}, {500, 250}}, {bucking_DefectKind_rot, 0, 50, 5}, {10, 1, 50}};
 
   for (uint8_t *byte = (uint8_t *)&input; byte < (uint8_t *)(&input + 1); byte++) {
     uint8_t original = *byte;
