@@ -119,6 +119,19 @@ fn best_of(logs: [Log], free_cm: Int, kerf_cm: Int) -> List<Log> {
   best
 }
 
+// A log takes all of the wood up to the next log's cut or the tip, if that's little enough and its
+// grade would take the whole of the longer log.
+fn Case.with_real_ends(self, chosen: [Log]) -> List<Log> {
+  grades = @mills.flat_map(mill => mill.grades)
+  chosen.map(log => {
+    next = chosen.first_where(other => other.from_cm > log.from_cm)
+    to_cm = next.map(other => other.from_cm - @saw.kerf_cm) else @trunk.length_cm
+    longest_cm = log.sold_length_cm + grades[log.grade].allowance_cm + @saw.overlength_cm
+    if to_cm - log.from_cm > longest_cm { return log }
+    if takes(grades[log.grade], @trunk, log.from_cm, to_cm) { Log { ..log, to_cm } } else { log }
+  })
+}
+
 fn draw_trunk(edit rng: Rng) -> Trunk {
   var trunk = Trunk { length_cm: 1 + rng.below(14), diameters: [], defects: [] }
   for at_cm in 0..=trunk.length_cm {
@@ -148,7 +161,7 @@ fn draw_case(seed: u64) -> Case {
     lists: mills.map(mill => mill.price_list(edit rng)),
     buyers: List.filled_by(1 + rng.below(4), _ => rng.below(3)),
     trunk: draw_trunk(edit rng),
-    saw: Saw { grid_cm: 1 + rng.below(3), kerf_cm: rng.below(3) },
+    saw: Saw { grid_cm: 1 + rng.below(3), kerf_cm: rng.below(3), overlength_cm: rng.below(4) },
   }
 }
 
@@ -172,7 +185,8 @@ fn compare(case: Case) -> Int {
   market = case.market()
   plan = market.best_plan(case.trunk, case.saw, case.buyers)
 
-  expect plan.logs == best_of(dearest(case.saleable_logs()), 0, case.saw.kerf_cm)
+  chosen = best_of(dearest(case.saleable_logs()), 0, case.saw.kerf_cm)
+  expect plan.logs == case.with_real_ends(chosen)
   expect_sums(plan, case.trunk.length_cm)
 
   grades = case.mills.flat_map(mill => mill.grades)
@@ -191,6 +205,19 @@ test "a plan has just the logs of the best of all plans, even in a tie" (seed: u
 test "the model's cases often have several logs, and sometimes none" {
   counts = List.filled_by(500, seed => compare(draw_case(u64(seed))))
   expect counts.count(logs => logs >= 2) >= 100 and counts.has(0)
+}
+
+test "the model's cases often have a disc that's left on, and often one that has to come off" {
+  var left_on = 0, sawn_off = 0
+  for seed in 0..500 {
+    case = draw_case(u64(seed))
+    chosen = best_of(dearest(case.saleable_logs()), 0, case.saw.kerf_cm)
+    last = case.with_real_ends(chosen).last() else continue
+    left_on += Int(last != chosen.last())
+    sawn_off += Int(0 < case.trunk.length_cm - last.to_cm <= case.saw.overlength_cm)
+  }
+
+  expect left_on >= 25 and sawn_off >= 25
 }
 
 fn delivered(quota: Quota, logs: [Log]) -> Int {
@@ -262,7 +289,8 @@ fn compare_under_quotas(seed: u64) -> Int {
     answer = market.best_plan_within(case.trunk, case.saw, case.buyers, quotas)
 
     var known = Map<(Int, List<Int>), List<Log>>()
-    expect answer.plan.logs == best_within(saleable, 0, case.saw.kerf_cm, quotas, edit known)
+    chosen = best_within(saleable, 0, case.saw.kerf_cm, quotas, edit known)
+    expect answer.plan.logs == case.with_real_ends(chosen)
     expect answer.used == quotas.map(quota => delivered(quota, answer.plan.logs))
     expect answer.value_without_quotas_cents == unlimited.value_cents
     expect_sums(answer.plan, case.trunk.length_cm)

@@ -195,6 +195,45 @@ static void the_largest_trunk_is_planned_by_logs_but_not_by_liters(void) {
   bucking_drop_Market(&market);
 }
 
+// Returns where the last log ends, or -1 if the overlength is refused.
+static int64_t last_end(const bucking_Market *market, int64_t cm, bucking_Saw with) {
+  bucking_Diameter ends[] = {{0, 300}, {cm, 300}};
+  bucking_Trunk trunk = {.length_cm = cm, .diameters = {ends, 2, 0}, .defects = {NULL, 0, 0}};
+  bucking_PlanOrRefusal plan = bucking_Market_best_plan(market, &trunk, &with, buyers);
+  if (plan.kind == bucking_PlanOrRefusal_failed) {
+    EXPECT(plan.failed.kind == bucking_Refusal_overlength_out_of_range);
+    return -1;
+  }
+
+  int64_t end_cm = plan.ok.logs.data[plan.ok.logs.size - 1].to_cm;
+  EXPECT(value_of(plan, cm) == (cm + 1) / 401 * 2830);
+  return end_cm;
+}
+
+static void an_overlength_is_left_on_only_if_its_set(void) {
+  bucking_Market market = market_of(huber);
+  EXPECT(last_end(&market, 401, saw) == 400);
+
+  bucking_Saw longer = {.grid_cm = 1, .kerf_cm = 1, .overlength_cm = 50};
+  EXPECT(last_end(&market, 450, longer) == 450 && last_end(&market, 451, longer) == 400);
+  longer.overlength_cm = 51;
+  EXPECT(last_end(&market, 450, longer) == -1);
+  bucking_drop_Market(&market);
+}
+
+// This has the most wood that could be left on: 50 cm of every 51 in the largest trunk.
+static void every_log_of_the_largest_trunk_runs_on(void) {
+  bucking_Market market = market_of("mill Discs\ngrade A\n" NO_LIMITS "middle 0+\nlength 1 cm 100\n");
+  bucking_Diameter ends[] = {{0, 20000}, {20000, 20000}};
+  bucking_Trunk trunk = {.length_cm = 20000, .diameters = {ends, 2, 0}, .defects = {NULL, 0, 0}};
+  bucking_Saw coarse = {.grid_cm = 51, .kerf_cm = 0, .overlength_cm = 50};
+  bucking_PlanOrRefusal plan = bucking_Market_best_plan(&market, &trunk, &coarse, buyers);
+  EXPECT(plan.kind == bucking_PlanOrRefusal_ok);
+  EXPECT(plan.ok.logs.size == 393 && plan.ok.pieces.size == 393 + 392);
+  EXPECT(value_of(plan, 20000) == 393 * 31420);
+  bucking_drop_Market(&market);
+}
+
 static bool is_out_of_memory = false;
 static void *allocate(size_t size) { return is_out_of_memory ? NULL : malloc(size); }
 static void *allocate_zeros(size_t size) { return is_out_of_memory ? NULL : calloc(1, size); }
@@ -264,6 +303,8 @@ int main(void) {
   a_quota_is_kept_or_refused();
   any_byte_of_a_quotas_numbers_gives_a_plan_or_a_refusal();
   the_largest_trunk_is_planned_by_logs_but_not_by_liters();
+  an_overlength_is_left_on_only_if_its_set();
+  every_log_of_the_largest_trunk_runs_on();
   planning_carries_on_after_memory_runs_out();
   threads_share_a_market();
   the_largest_trunk_sells_whole_at_the_highest_price();
