@@ -13,12 +13,12 @@ import ./src/profile { Profile }
 import ./src/quota { BadQuota, Quota, check_quotas }
 import ./src/quota_search { best_logs_within }
 import ./src/rules {
-  add_up, are_needed, are_sawn, are_unambiguous, is_possible, keeps, show_logs, use_of, wins_tie,
-  worth,
+  add_up, are_acceptable, are_apart, are_needed, are_sawn, are_unambiguous, is_possible, keeps,
+  save_cuts, show_logs, trimmed, use_of, wins_tie, worth,
 }
 import ./src/search { Search, Spacing, best_logs }
 import ./src/trunk { BadTrunk, Trunk }
-import ./src/units { max_length_cm }
+import ./src/units { max_length_cm, max_plan_cents }
 
 // The mills' compiled price lists. Mills and grades are each numbered from 0, in the order in
 // which they were added.
@@ -159,8 +159,14 @@ export fn Market.best_plan(self, trunk: Trunk, saw: Saw, buyers: [Int]) -> Plan 
 
   // Every log meets its buyer's limits along its whole length, and the total is what they pay.
   claim if succeeds {
-    is_possible(result.logs, @grades, buyers, trunk, saw.grid_cm, saw.kerf_cm)
+    is_possible(trimmed(result.logs, @grades), @grades, buyers, trunk, saw.grid_cm, saw.kerf_cm)
+      and are_acceptable(result.logs, @grades, trunk, saw.overlength_cm)
       and result.value_cents == worth(result.logs)
+  }
+
+  // A log runs on just where the overlength and its limits let it save a cut.
+  claim if succeeds {
+    save_cuts(result.logs, @grades, trunk, saw.kerf_cm, saw.overlength_cm)
   }
 
   // No other plan on the same grid is worth more.
@@ -177,7 +183,7 @@ export fn Market.best_plan(self, trunk: Trunk, saw: Saw, buyers: [Int]) -> Plan 
     every rival: List<Log> {
       if is_possible(rival, @grades, buyers, trunk, saw.grid_cm, saw.kerf_cm)
           and worth(rival) == result.value_cents {
-        wins_tie(result.logs, rival, @grades, trunk)
+        wins_tie(trimmed(result.logs, @grades), rival, @grades, trunk)
       }
     }
   }
@@ -231,8 +237,21 @@ export fn Market.best_plan_within(
 
   // Every log meets its buyer's limits along its whole length, and the total is what they pay.
   claim if succeeds {
-    is_possible(result.plan.logs, @grades, buyers, trunk, saw.grid_cm, saw.kerf_cm)
+    is_possible(
+      trimmed(result.plan.logs, @grades),
+      @grades,
+      buyers,
+      trunk,
+      saw.grid_cm,
+      saw.kerf_cm,
+    )
+      and are_acceptable(result.plan.logs, @grades, trunk, saw.overlength_cm)
       and result.plan.value_cents == worth(result.plan.logs)
+  }
+
+  // A log runs on just where the overlength and its limits let it save a cut.
+  claim if succeeds {
+    save_cuts(result.plan.logs, @grades, trunk, saw.kerf_cm, saw.overlength_cm)
   }
 
   // No other plan on the same grid that keeps the quotas is worth more, or would win a tie.
@@ -242,7 +261,7 @@ export fn Market.best_plan_within(
           and keeps(rival, quotas) {
         worth(rival) <= result.plan.value_cents
           and if worth(rival) == result.plan.value_cents {
-            wins_tie(result.plan.logs, rival, @grades, trunk)
+            wins_tie(trimmed(result.plan.logs, @grades), rival, @grades, trunk)
           }
       }
     }
@@ -268,12 +287,19 @@ export fn Market.best_plan_within(
   QuotaPlan {
     used: quotas.map(quota => quota.used_by(logs)),
     plan: @plan_for(logs, profile, saw),
-    value_without_quotas_cents: unlimited.sum(log => log.value_cents),
+    value_without_quotas_cents: total_cents(unlimited),
   }
 }
 
 // Returns the trunk's profile, or fails at the first mistake in the saw, the buyers or the trunk.
 fn Market.check_input(self, trunk: Trunk, saw: Saw, buyers: [Int]) -> Profile fails Refusal {
+  claim if succeeds {
+    result.trunk == trunk
+      and 1 <= saw.grid_cm <= max_length_cm
+      and 0 <= saw.kerf_cm <= max_length_cm
+      and 0 <= saw.overlength_cm <= max_overlength_cm
+  }
+
   if not 1 <= saw.grid_cm <= max_length_cm { fail :grid_out_of_range }
   if not 0 <= saw.kerf_cm <= max_length_cm { fail :kerf_out_of_range }
   if not 0 <= saw.overlength_cm <= max_overlength_cm { fail :overlength_out_of_range }
@@ -286,11 +312,66 @@ fn Market.check_input(self, trunk: Trunk, saw: Saw, buyers: [Int]) -> Profile fa
 
 // Gives the chosen logs their real ends, and lays out the cuts and the waste around them.
 fn Market.plan_for(self, chosen: [Log], profile: Profile, saw: Saw) -> Plan {
+  proved require 0 <= saw.kerf_cm <= max_length_cm and 0 <= saw.overlength_cm <= max_overlength_cm
+  proved require are_apart(chosen, saw.kerf_cm)
+    and are_acceptable(chosen, @grades, profile.trunk, 0)
+  proved require worth(chosen) <= max_plan_cents
+  claim trimmed(result.logs, @grades) == chosen
+  claim result.value_cents == worth(chosen) == worth(result.logs)
+  claim every quota: Quota { use_of(result.logs, quota) == use_of(chosen, quota) }
+
   logs = run_on(chosen, @grades, profile, saw.kerf_cm, saw.overlength_cm)
   Plan {
     logs,
     pieces: pieces_around(logs, profile.length_cm, saw.kerf_cm),
-    value_cents: chosen.sum(log => log.value_cents),
+    value_cents: total_cents(chosen),
+  }
+}
+
+fn total_cents(logs: [Log]) -> Int {
+  proved require worth(logs) <= max_plan_cents
+  claim result == worth(logs)
+
+  logs.sum(log => log.value_cents)
+}
+
+// An overlength never changes which logs are sold, where they begin, or what they fetch.
+pub proof fn overlength_changes_no_sale(market: Market, trunk: Trunk, saw: Saw, buyers: [Int]) {
+  require 0 <= saw.overlength_cm <= 50
+
+  spec exact_saw = Saw { ..saw, overlength_cm: 0 }
+  claim if market.best_plan(trunk, exact_saw, buyers) returns exact {
+    market.best_plan(trunk, saw, buyers) returns plan
+      and trimmed(plan.logs, market.grades) == exact.logs
+      and plan.value_cents == exact.value_cents
+  }
+
+  claim if market.best_plan(trunk, exact_saw, buyers) fails refusal {
+    market.best_plan(trunk, saw, buyers) fails refusal
+  }
+}
+
+// Nor does it under quotas, where it also uses no more of them, and never makes a search too large.
+pub proof fn overlength_changes_no_sale_within(
+  market: Market,
+  trunk: Trunk,
+  saw: Saw,
+  buyers: [Int],
+  quotas: [Quota],
+) {
+  require 0 <= saw.overlength_cm <= 50
+
+  spec exact_saw = Saw { ..saw, overlength_cm: 0 }
+  claim if market.best_plan_within(trunk, exact_saw, buyers, quotas) returns exact {
+    market.best_plan_within(trunk, saw, buyers, quotas) returns answer
+      and trimmed(answer.plan.logs, market.grades) == exact.plan.logs
+      and answer.plan.value_cents == exact.plan.value_cents
+      and answer.used == exact.used
+      and answer.value_without_quotas_cents == exact.value_without_quotas_cents
+  }
+
+  claim if market.best_plan_within(trunk, exact_saw, buyers, quotas) fails refusal {
+    market.best_plan_within(trunk, saw, buyers, quotas) fails refusal
   }
 }
 

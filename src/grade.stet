@@ -55,6 +55,7 @@ pub fn Limits.allow(self, profile: Profile, at_cm: Int) -> Bool {
 // Tells whether every centimeter of wood between two positions is within the limits.
 pub fn Limits.allow_between(self, profile: Profile, from_cm: LengthCm, to_cm: Int) -> Bool {
   require to_cm <= profile.length_cm
+  claim result == (to_cm <= from_cm or meets_limits(profile.trunk, self, from_cm, to_cm))
 
   for at_cm in from_cm..to_cm {
     if not @allow(profile, at_cm) { return false }

@@ -72,6 +72,56 @@ pub spec fn is_possible(
   }
 }
 
+// Where a log's sold length and its allowance end.
+spec fn sold_end(log: Log, grades: [Grade]) -> Int {
+  log.from_cm + log.sold_length_cm + (grades.get(log.grade)?.allowance_cm else 0)
+}
+
+// The logs without any wood that was left on to save a cut.
+pub spec fn trimmed(logs: [Log], grades: [Grade]) -> [Log] {
+  logs.map(log => Log { ..log, to_cm: min(log.to_cm, sold_end(log, grades)) })
+}
+
+// The log would meet its grade's limits along its whole length if it ended at `to_cm`.
+spec fn may_end_at(log: Log, to_cm: Int, grades: [Grade], trunk: Trunk) -> Bool {
+  grades.get(log.grade) is some(grade) and meets_limits(trunk, grade.limits, log.from_cm, to_cm)
+}
+
+// Every log meets its limits up to its real end, and has no more than the overlength left on it.
+pub spec fn are_acceptable(logs: [Log], grades: [Grade], trunk: Trunk, overlength_cm: Int) -> Bool {
+  every log in logs {
+    may_end_at(log, log.to_cm, grades, trunk)
+      and 0 <= log.to_cm - sold_end(log, grades) <= overlength_cm
+  }
+}
+
+// A log runs on to one cut below the next, or to the tip, just if the overlength and its limits
+// allow that. Otherwise nothing is left on it.
+pub spec fn save_cuts(
+  logs: [Log],
+  grades: [Grade],
+  trunk: Trunk,
+  kerf_cm: Int,
+  overlength_cm: Int,
+) -> Bool {
+  every i, log in logs {
+    far_cm = if i + 1 < logs.size { logs[i + 1].from_cm - kerf_cm } else { trunk.length_cm }
+    log.to_cm == real_end(log, far_cm, grades, trunk, overlength_cm)
+  }
+}
+
+// Where a log has to end if it could run on as far as `far_cm`.
+pub spec fn real_end(
+  log: Log,
+  far_cm: Int,
+  grades: [Grade],
+  trunk: Trunk,
+  overlength_cm: Int,
+) -> Int {
+  is_near = far_cm - sold_end(log, grades) <= overlength_cm
+  if is_near and may_end_at(log, far_cm, grades, trunk) { far_cm } else { sold_end(log, grades) }
+}
+
 pub spec fn worth(logs: [Log]) -> Int { logs.sum(log => log.value_cents) }
 
 // The log matches all that the quota names.
