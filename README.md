@@ -80,11 +80,29 @@ int main(void) {
 - A knot spoils at least as much of the trunk's length as its own diameter, and is taken to lie in the middle of the stretch that's given. If that stretch is shorter than the diameter, it grows at both ends by the same whole number of centimeters: the fewest that make it long enough. So a knot of 90 mm from 410 to 411 counts from 406 to 415. What would lie beyond the butt or the tip is dropped, and measurements are checked as they were given.
 - Any other knot counts as it's given, and so do rot and bend, so give those the whole stretch that they spoil. A log may begin or end exactly where the stretch that counts does.
 - `buyers` are the mills that may have this trunk's logs, in any amount. To limit that, see Quotas.
-- Each log begins at a multiple of `grid_cm`. `kerf_cm` is the width of a saw cut.
+- Each log begins at a multiple of `grid_cm`. `kerf_cm` is the width of a saw cut. For `overlength_cm`, see Saving cuts.
 - A plan has `logs`, for the inventory, and `pieces`, which is the whole trunk as logs, saw cuts and waste. dist/c/bucking.h describes each field.
 - Several threads may plan with one market, as long as none is adding a list.
 
 A trunk of 30 m, with 40 grades of 5 lengths each, takes about 5 ms on a grid of 1 cm, and under 1 ms on one of 10 cm. Every grade in the market takes time, even if its mill isn't a buyer, so make a new market once old lists pile up.
+
+## Saving cuts
+A coarse grid leaves a thin disc of waste between most logs, and each takes a cut of its own. The saw's `overlength_cm` is the most that may be left on a log's upper end to save that cut:
+```c
+bucking_Saw saw = {.grid_cm = 10, .kerf_cm = 1, .overlength_cm = 9};
+```
+With the demo's lists, a sound trunk of 1030 cm that's 300 mm thick is then cut once instead of twice:
+| Overlength | Pieces | Value |
+|-|-|-|
+| 0 to 8 | Log to 510, cut, waste from 511 to 519, cut, log from 520 | 76.24 EUR |
+| 9 | Log to 519, cut, log from 520 | 76.24 EUR |
+
+- The logs are chosen first, with quotas or without. Each then runs on to one saw cut below the next log, or the last one to the tip, if that adds no more than the overlength. It goes all the way or not at all.
+- The extra wood has to meet the limits of the log's grade too. A disc that's too thin, too thick, or has a knot, rot or bend over those limits is still sawn off.
+- `logs` and `pieces` both give the real end. The extra wood isn't paid for and counts against no quota, so the sold length, the middle diameter, the liters and the price stay as they are.
+- Nothing is added to a log's lower end, so waste at the butt stays.
+- The overlength is from 0 to 50 cm. Any other number is refused with `bucking_Refusal_overlength_out_of_range`, which is checked straight after the kerf.
+- An initializer that leaves it out makes it 0, and then nothing is left on. Name the fields, as above: `{10, 1}` works too, but `-Wextra` warns about it. If you assign the fields one by one, start from `{0}` or assign all three.
 
 ## Quotas
 A quota is the most that one trunk may deliver to a mill. The library remembers nothing, so pass what's left of each contract or order with each trunk. This goes on from the example above:
@@ -137,14 +155,17 @@ These hold for every text that's given as a price list. src/list_rules.stet defi
 
 These hold for every trunk and every market. src/rules.stet and src/trunk.stet define their terms.
 - Logs, saw cuts and waste lie end to end, and add up exactly to the trunk's length. A saw cut parts any two pieces of wood. Each cut is beside a log, and none is wider than the saw.
-- Every log goes to one of the buyers, and meets that grade's limits along its whole length, including its allowance. A knot counts over its given stretch, and for half its diameter each way from the middle of that.
+- Every log goes to one of the buyers, and meets that grade's limits along its whole length, including its allowance and any wood that's left on. A knot counts over its given stretch, and for half its diameter each way from the middle of that.
 - Each log has the price that its grade gives for its length and its middle diameter, measured as NOTES.md says. Its volume is right to the nearest liter (with pi to 14 digits), its value is right to the nearest cent, and the total is the sum of the values.
 - No other plan on the same grid, with the same saw and buyers, is worth more. Of those that are worth the same, it's the one that NOTES.md says wins the tie.
+- No log is shorter than its sold length and its allowance, or longer than those and the overlength together. It runs on to one cut below the next log, or to the tip, just when the overlength and its limits allow that, and otherwise has nothing left on.
+- An overlength from 0 to 50 never changes which logs are sold, where they begin or what they fetch, or whether and why a call is refused.
 - A plan is refused just when a measurement, the saw or a buyer's number is invalid, and the refusal names one that is.
 
 These hold under any quotas. src/rules.stet and src/quota.stet define their terms.
 - No plan goes over a quota, and the use that it reports is exact.
 - The first three rules for trunks, above, hold too: the pieces add up, every log meets its buyer's limits, and each is priced as its list says.
+- So do the two about the overlength, which doesn't change how much of a quota is used either.
 - No other plan on the same grid that keeps the quotas is worth more, and ties are settled in the same way.
 - The value without quotas is that of `best_plan`'s answer, and is never less than the plan's.
 - What `best_plan` refuses is refused for the same reason. Otherwise the call is refused for a bad quota just when there is one, and the refusal names a quota and a mistake that it really has.
@@ -160,9 +181,10 @@ The proofs stop at the values that `Market`'s functions return. They don't say w
 - That the keywords are spelled as they are above, and that a trunk's measurements have the ranges in NOTES.md. The proofs take those from the code.
 - The times in the table for quotas, and that its first two rows always get a plan. test/c/quota_speed.c tries about a hundred trunks. The memory was measured by hand.
 - That the quotas' order, a repeated quota and one that no plan could break make no difference to whether a search is too large.
+- That the overlength is checked straight after the kerf, and is 0 if it's left out.
 - The C interface and the demo, including memory, threads, the largest trunk, and that it lets any measurement through to be checked.
 
-The tests also make up mills and small trunks, write the mills' lists as text, and compare every log with a model that tries every plan, with quotas and without.
+The tests also make up mills and small trunks, write the mills' lists as text, and compare every log with a model that tries every plan, with quotas and without, and with overlengths from 0 to 3 cm.
 
 ## What can end the process
 Running out of memory does, and so does giving `explain_price_list` or `explain_refusal` a value that the library couldn't have made. To carry on instead, compile dist/c/bucking_rt.c too, and make the call like this:
