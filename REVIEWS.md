@@ -1,0 +1,22 @@
+# Reviews
+
+## 2027-01-07, at 1fb1155
+**No bug found.**
+
+### What was tried
+All of it went through the C interface.
+- 34,000 drawn markets and trunks of up to 280 cm, with overlengths up to 50 cm and up to four quotas, against a model written for this review. Every log, tie, real end, total and use agreed, also with the quotas reversed and repeated. Quotas lowered the value in 5,500 of them.
+- Price lists with each line end, a byte order mark, UTF-16, Latin-1, no-break spaces and odd numbers, a list given twice or after another, and Huber's list cut short at every byte.
+- Zero, negative and 64-bit extremes in measurements, the saw, buyers and quotas, and empty lists. The largest trunk with 20,000 lengths on offer took 1.6 s.
+- 8,000 searches under quotas with the demo's lists and trunks of 30 m, many steered toward the slowest. The first two rows of README.md's table always got a plan, in at most 0.53 s and 0.07 s. No other took over 1.2 s or 660 MB.
+- Eight threads on one market, README.md's examples under the sanitizers, and the demo.
+
+### For the owner to decide
+These follow README.md or NOTES.md, but could hurt a user. The worst is first. All use the demo's lists and a kerf of 1 cm.
+
+1. **A mill's new price list escapes its quota.** NOTES.md says to add the new list and stop naming the old one as a buyer. The mill then has a new number, and a quota with the old one is accepted but covers nothing. Add Huber's list again as mill 3, with buyers 1, 2 and 3 and a quota of 0 liters for mill 0. A sound trunk of 1030 cm and 300 mm sends Huber 706 liters, and `used` is 0. Nor can one quota cover two lists of the same mill, such as one for each species. Should README.md warn of this, or should a quota be able to cover several lists?
+2. **An ordinary trunk can get no plan when the contracts are nearly filled.** The demo's first trunk, with 750, 800 and 750 liters left for Huber, Gruber and Moser, is refused as too large on a grid of 1 cm and on one of 10 cm. The demo then exits. A grid of 20 cm gives five logs worth 205.74 EUR, while leaving Moser out, as README.md also suggests, gives 161.02 EUR. A sound trunk of 30 m, from 600 to 200 mm, with 800 liters for Gruber and 72 pairs of amounts from 250 to 3000 for the others, was refused 25 times on a grid of 1 cm and 10 times on one of 10 cm. Is that acceptable at the end of a season?
+3. **A price list that's cut short can be accepted,** since nothing marks its end. Cut Huber's after the `9` of `98,00`, and logs of 40 cm and up sell for 9 EUR a cubic meter. With Huber as the only buyer, a sound trunk of 1030 cm and 450 mm is then worth 11.44 EUR instead of 160.60. Should a list have a closing line, or at least end with a line end?
+4. **Rot or bend that's marked at a point vanishes in a saw cut.** Only knots grow. With rot of 100 % from 510 to 511 in a trunk of 1030 cm and 300 mm, on a grid of 1 cm, both logs beside that cut go to Huber as Fichte B, which allows no rot. A bend of 100 mm/m does the same. README.md says to give the whole stretch. Should a very short one be refused?
+5. **The open question in NOTES.md is still open.** The same trunk with rot of 10 % from 512 to 515, a grid of 10 cm and an overlength of 9 keeps its disc and both cuts, though the ticket names no such exception. On 200 drawn spruces with an overlength of 10, limits kept 18 of 1,064 logs from running on, and the cuts still fell from 1,928 to 1,128.
+6. **A C caller can be caught out in three ways that README.md names.** One that assigns only `grid_cm` and `kerf_cm` of an uninitialized saw still compiles, and gets whatever overlength the memory holds (here, a refusal). Freeing a plan that was made under `bucking_TRY` with a heap aborts, and so does explaining a refusal that the library couldn't have made.
