@@ -153,27 +153,26 @@ These hold for every text that's given as a price list. src/list_rules.stet defi
 - An accepted list gives the mill and its grades the names, limits, allowances, lengths and prices that were written, and no others. Grades and lengths keep their order.
 - No two grades in a list have the same name, and no grade has two prices for the same length and thickness.
 
-These hold for every trunk and every market. src/rules.stet and src/trunk.stet define their terms.
+These hold for every plan, with quotas or without. src/rules.stet and src/trunk.stet define their terms.
 - Logs, saw cuts and waste lie end to end, and add up exactly to the trunk's length. A saw cut parts any two pieces of wood. Each cut is beside a log, and none is wider than the saw.
-- Every log goes to one of the buyers, and meets that grade's limits along its whole length, including its allowance and any wood that's left on. A knot counts over its given stretch, and for half its diameter each way from the middle of that.
-- Each log has the price that its grade gives for its length and its middle diameter, measured as NOTES.md says. Its volume is right to the nearest liter (with pi to 14 digits), its value is right to the nearest cent, and the total is the sum of the values.
-- No other plan on the same grid, with the same saw and buyers, is worth more. Of those that are worth the same, it's the one that NOTES.md says wins the tie.
-- No log is shorter than its sold length and its allowance, or longer than those and the overlength together. It runs on to one cut below the next log, or to the tip, just when the overlength and its limits allow that, and otherwise has nothing left on.
-- An overlength from 0 to 50 never changes which logs are sold, where they begin or what they fetch, or whether and why a call is refused.
-- A plan is refused just when a measurement, the saw or a buyer's number is invalid, and the refusal names one that is.
+- Every log goes to one of the buyers, and meets its grade's limits along its whole length, including its allowance and any wood that's left on. A knot counts over its given stretch, and for half its diameter each way from that stretch's middle.
+- Each log has the price that its grade gives for its sold length and its middle diameter. Its volume follows the formula in NOTES.md to the nearest liter, its value is right to the nearest cent, and the total is the sum of the values.
+- No other plan is worth more, if it has the same grid, saw and buyers and keeps the same quotas. Ties are settled as NOTES.md says.
+- No log is shorter than its sold length and its allowance, or longer than those and the overlength together. It runs on to one cut below the next log, or to the tip, just when the overlength and its limits allow that. Otherwise nothing is left on it.
+- An overlength from 0 to 50 never changes which logs are sold, where they begin, what they fetch or how much of a quota they use. Nor does it change whether or why a call is refused.
 
-These hold under any quotas. src/rules.stet and src/quota.stet define their terms.
-- No plan goes over a quota, and the use that it reports is exact.
-- The first three rules for trunks, above, hold too: the pieces add up, every log meets its buyer's limits, and each is priced as its list says.
-- So do the two about the overlength, which doesn't change how much of a quota is used either.
-- No other plan on the same grid that keeps the quotas is worth more, and ties are settled in the same way.
+These hold for any quotas. src/quota.stet says which are valid.
+- No plan goes over a quota, and the use that it reports is exact. A quota goes by the mill's number, so it doesn't cover a second list from the same mill, which has a number of its own.
 - The value without quotas is that of `best_plan`'s answer, and is never less than the plan's.
-- What `best_plan` refuses is refused for the same reason. Otherwise the call is refused for a bad quota just when there is one, and the refusal names a quota and a mistake that it really has.
-- The only other refusal is that the search is too large, and that's never given if the plan without quotas keeps them all. That any other search fits within the limit is only tested.
+
+These hold for refusals.
+- `best_plan` refuses just when a measurement, the saw or a buyer's number is invalid, and it names a mistake that's really there.
+- `best_plan_within` refuses the same input for the same reason. Otherwise it refuses for a bad quota just when there is one, and names a quota and a mistake that it really has.
+- Its only other refusal is that the search is too large, and that never comes if the plan without quotas keeps them all. If that plan breaks a quota, it isn't proved that you get a plan, and with several tight quotas you may not (see When the search is too large).
 
 No price list, measurement or quota makes the library panic, and adding a list and planning always end.
 
-The proofs stop at the values that `Market`'s functions return. They don't say which mistake is reported if there are several, or how long a call takes.
+The proofs stop at the values that `Market`'s functions return. They don't say which mistake is reported if there are several, how long a call takes, or how much memory it needs (see What can end the process).
 
 ## What's only tested
 - The messages of `explain_price_list` and `explain_refusal`, including the numbers in them. A test has each one word for word.
