@@ -20,3 +20,22 @@ These follow README.md or NOTES.md, but could hurt a user. The worst is first. A
 4. **Rot or bend that's marked at a point vanishes in a saw cut.** Only knots grow. With rot of 100 % from 510 to 511 in a trunk of 1030 cm and 300 mm, on a grid of 1 cm, both logs beside that cut go to Huber as Fichte B, which allows no rot. A bend of 100 mm/m does the same. README.md says to give the whole stretch. Should a very short one be refused?
 5. **The open question in NOTES.md is still open.** The same trunk with rot of 10 % from 512 to 515, a grid of 10 cm and an overlength of 9 keeps its disc and both cuts, though the ticket names no such exception. On 200 drawn spruces with an overlength of 10, limits kept 18 of 1,064 logs from running on, and the cuts still fell from 1,928 to 1,128.
 6. **A C caller can be caught out in three ways that README.md names.** One that assigns only `grid_cm` and `kerf_cm` of an uninitialized saw still compiles, and gets whatever overlength the memory holds (here, a refusal). Freeing a plan that was made under `bucking_TRY` with a heap aborts, and so does explaining a refusal that the library couldn't have made.
+
+## 2027-01-07, at 417a637
+**No bug found.** This review looked where the one above didn't.
+
+### What was tried
+All of it went through the C interface of a `release` build.
+- 3,263 full-size spruces of 14 to 30 m, each with a drawn market and up to four quotas, against a new model that uses exact fractions. Every log, tie, real end, total and use agreed. Quotas lowered the value in 2,714 of them. Another 81 were too large for the model, and were compared only without quotas.
+- 3,000 spruces with one argument changed. Repeating or reordering defects and buyers changed nothing, and a finer grid, a thinner saw or one defect fewer never lowered the value. Rounding to liters agrees with a 36-digit pi for every log up to 30 m long.
+- 100 seasons of 60 trunks, passing on what's left of each contract. None was overrun, no trunk was refused, and the slowest took 0.4 s.
+- Quotas with larger lists than the demo's, up to 5,100 rows, and an order book of 21 quotas in logs. The worst took 3.1 s, and the test's process peaked at 860 MB. With the demo's lists, 6,800 steered searches for one quota in liters with one in logs also varied the buyers, the kerf and the defects. All got a plan, in at most 0.6 s.
+- Running out of memory at each of the 9,170 allocations of one search under `bucking_TRY`, on four threads with small stacks. Each was reported, and the market gave the same value afterward.
+- Lists that were joined together or had a heading commented out, keywords as names, and other ways to write prices and units. The demo as C99 to C23, linked statically and under Valgrind, and the header in C++.
+
+### For the owner to decide
+The six above are still open. These three are new, and the worst is first. They use a grid and a kerf of 1 cm, and the first two use the demo's lists.
+
+1. **A quota that's written `.grade = 1` covers the wrong grade.** The right form is `.grade = {true, 1}`, which README.md shows only for a length. C takes the bare number as the flag, so any number but 0 means grade 0, and 0 means the whole mill. gcc says nothing without `-Wall`. Give Huber `.grade = 1` (Fichte C) and 0 logs, on a trunk of 1030 cm and 300 mm with knots of 60 mm all along it. Two Fichte C logs are sold, and `used` is 0. If the trunk is sound, it fetches 62.12 EUR instead of 76.24. Should README.md show a quota for a grade, and warn of this?
+2. **A slip that stays within the ranges gives a plan without warning.** Take a trunk of 1000 cm that's 400, 350 and 300 mm thick at 0, 500 and 1000. With 3500 typed for 350, Gruber gets one log of 48,106 liters, and the plan is worth 10,102.26 EUR instead of 93.44. With 0 for a missed reading it's worth 13.10 EUR, and with all three in centimeters it's all waste. Likewise `middle` is the only line of numbers that has no unit, so `middle 150-199 200-249 250-399 400+` is accepted, and Fichte B is then never sold. NOTES.md's rule 6 says that a mistake never gives a plan. Should such numbers be refused, or is that the planning program's job?
+3. **One mill's contract can make the search too large by itself.** This adds to the second question above. Take a mill with three grades for knots up to 40 mm, 80 mm and any size, at up to 120, 98.40 and 72 EUR, each in lengths from 300 to 600 cm in steps of 50. With 2000 liters left, of which 1000 may be of the best grade, the demo's first trunk is refused. A grid of 10 cm gets a plan. With lengths in steps of 10 cm, a sound trunk of 30 m, from 600 to 200 mm, is refused on that grid too. Are contracts with a share for each grade expected?
