@@ -4,7 +4,7 @@ import ../bucking { Market }
 import ../src/samples { defect, measured }
 import ../src/trunk { Trunk }
 
-const huber_list: [u8] = embed "../demo/price_lists/huber.txt"
+pub const huber_list: [u8] = embed "../demo/price_lists/huber.txt"
 const gruber_list: [u8] = embed "../demo/price_lists/gruber.txt"
 const moser_list: [u8] = embed "../demo/price_lists/moser.txt"
 
