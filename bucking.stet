@@ -227,6 +227,13 @@ export fn Market.best_plan_within(
     }
   }
 
+  // The invoices to a mill never come to more liters than are left of its contract.
+  claim if succeeds {
+    every quota in quotas {
+      if quota.is_contract() { @liters_invoiced(result.plan.logs, quota.mill) <= quota.amount }
+    }
+  }
+
   // Logs, saw cuts and waste add up exactly to the trunk's length.
   claim if succeeds {
     add_up(result.plan.pieces, trunk.length_cm)
@@ -289,6 +296,11 @@ export fn Market.best_plan_within(
     plan: @plan_for(logs, profile, saw),
     value_without_quotas_cents: total_cents(unlimited),
   }
+}
+
+// The liters of all the logs whose invoices have this mill's name on them.
+spec fn Market.liters_invoiced(self, logs: [Log], mill: Int) -> Int {
+  logs.sum(log => if @mill_names.get(log.mill) == @mill_names.get(mill) { log.liters } else { 0 })
 }
 
 // Returns the trunk's profile, or fails at the first mistake in the saw, the buyers or the trunk.

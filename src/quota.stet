@@ -22,6 +22,11 @@ pub type QuotaUnit = liters | logs
 // Every unit. Exporting these is what gives C a name for each one's number.
 export const quota_units: [QuotaUnit; 2] = [:liters, :logs]
 
+// The quota is in liters, and for all of a mill's logs.
+pub spec fn Quota.is_contract(self) -> Bool {
+  @unit == Int(QuotaUnit.liters) and @grade is none and @sold_length_cm is none
+}
+
 // Returns how much of the quota a log uses.
 pub fn Quota.share_of(self, log: Log) -> Liters {
   claim result == counts_for(log, self)

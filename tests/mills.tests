@@ -23,10 +23,14 @@ pub data Column { from_cm: Int, to_cm: Int? }
 pub data Row { length_cm: Int, cents: List<Int?> }
 
 // The numbers come from small ranges, so that they often tie with a limit or with each other.
-pub fn draw_mill(edit rng: Rng, number: Int) -> Mill {
+// Likewise, two lists often have the same name for a mill or a grade, or nearly the same.
+pub fn draw_mill(edit rng: Rng) -> Mill {
+  var grade_names: List<Text> = ["Güte B", "Güte b", "Güte B kurz"]
+  rng.shuffle(edit grade_names)
+
   Mill {
-    name: "Säge {number}",
-    grades: List.filled_by(1 + rng.below(3), i => draw_grade(edit rng, "Güte {number}.{i}")),
+    name: one_of(edit rng, ["Säge", "Säge", "säge", "Säge Kiefer"]),
+    grades: grade_names[..1 + rng.below(3)].map(name => draw_grade(edit rng, name)),
   }
 }
 

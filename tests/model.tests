@@ -155,7 +155,7 @@ fn draw_trunk(edit rng: Rng) -> Trunk {
 
 fn draw_case(seed: u64) -> Case {
   var rng = random.new(seed)
-  mills = List.filled_by(3, number => draw_mill(edit rng, number))
+  mills = List.filled_by(3, _ => draw_mill(edit rng))
   Case {
     mills,
     lists: mills.map(mill => mill.price_list(edit rng)),
@@ -220,10 +220,15 @@ test "the model's cases often have a disc that's left on, and often one that has
   expect left_on >= 25 and sawn_off >= 25
 }
 
-fn delivered(quota: Quota, logs: [Log]) -> Int {
+fn Case.grade_name(self, number: Int) -> Text {
+  @mills.flat_map(mill => mill.grades.map(grade => grade.name))[number]
+}
+
+// Lists with the same name are one mill, and its grades with the same name are one grade.
+fn Case.delivered(self, quota: Quota, logs: [Log]) -> Int {
   covered = logs.filter(log => {
-    log.mill == quota.mill
-      and (quota.grade else log.grade) == log.grade
+    @mills[log.mill].name == @mills[quota.mill].name
+      and @grade_name(quota.grade else log.grade) == @grade_name(log.grade)
       and (quota.sold_length_cm else log.sold_length_cm) == log.sold_length_cm
   })
 
@@ -234,10 +239,10 @@ fn delivered(quota: Quota, logs: [Log]) -> Int {
 }
 
 // This is `best_of` under quotas. It remembers its answers, or it would take too long.
-fn best_within(
+fn Case.best_within(
+  self,
   logs: [Log],
   free_cm: Int,
-  kerf_cm: Int,
   quotas: [Quota],
   edit known: Map<(Int, List<Int>), List<Log>>,
 ) -> List<Log> {
@@ -247,9 +252,9 @@ fn best_within(
   var best = List<Log>()
   for log in logs {
     if log.from_cm < free_cm { continue }
-    left = quotas.map(quota => Quota { ..quota, amount: quota.amount - delivered(quota, [log]) })
+    left = quotas.map(quota => Quota { ..quota, amount: quota.amount - @delivered(quota, [log]) })
     if left.any(quota => quota.amount < 0) { continue }
-    plan = [log] + best_within(logs, log.to_cm + kerf_cm, kerf_cm, left, edit known)
+    plan = [log] + @best_within(logs, log.to_cm + @saw.kerf_cm, left, edit known)
     if best.is_empty() or cents_for(plan) > cents_for(best) { best = plan }
   }
 
@@ -257,10 +262,12 @@ fn best_within(
   best
 }
 
-// It's mostly for a mill that has a log in the plan so far, and for no more than that plan gives
-// it.
+// It's mostly for a mill that has a log in the plan so far, by any of its lists, and for no more
+// than that plan gives it.
 fn Case.draw_quota(self, edit rng: Rng, logs: [Log]) -> Quota {
-  mill = if logs.is_empty() or rng.below(5) == 0 { rng.below(3) } else { logs[0].mill }
+  buyer = if logs.is_empty() or rng.below(5) == 0 { rng.below(3) } else { logs[0].mill }
+  lists = [0, 1, 2].filter(number => @mills[number].name == @mills[buyer].name)
+  mill = lists[rng.below(lists.size)]
   index = rng.below(@mills[mill].grades.size)
   rows = @mills[mill].grades[index].rows
   number = @mills[..mill].sum(earlier => earlier.grades.size) + index
@@ -272,7 +279,7 @@ fn Case.draw_quota(self, edit rng: Rng, logs: [Log]) -> Quota {
     amount: 0,
   }
 
-  used = delivered(quota, logs)
+  used = @delivered(quota, logs)
   amounts = [rng.below(used + 1), rng.below(used + 1), max(used - 1, 0), used, Int.max_value()]
   Quota { ..quota, amount: amounts[rng.below(amounts.size)] }
 }
@@ -289,9 +296,9 @@ fn compare_under_quotas(seed: u64) -> Int {
     answer = market.best_plan_within(case.trunk, case.saw, case.buyers, quotas)
 
     var known = Map<(Int, List<Int>), List<Log>>()
-    chosen = best_within(saleable, 0, case.saw.kerf_cm, quotas, edit known)
+    chosen = case.best_within(saleable, 0, quotas, edit known)
     expect answer.plan.logs == case.with_real_ends(chosen)
-    expect answer.used == quotas.map(quota => delivered(quota, answer.plan.logs))
+    expect answer.used == quotas.map(quota => case.delivered(quota, answer.plan.logs))
     expect answer.value_without_quotas_cents == unlimited.value_cents
     expect_sums(answer.plan, case.trunk.length_cm)
 
@@ -309,4 +316,18 @@ test "under quotas, a plan is the best of all that keep them, even in a tie" (se
 test "the model's cases often have several quotas that each change the plan" {
   changes = List.filled_by(500, seed => compare_under_quotas(u64(seed)))
   expect changes.count(count => count >= 2) >= 100
+}
+
+test "the model's quotas often cover logs from another list than the one that they name" {
+  var for_mill = 0, for_grade = 0
+  for seed in 0..500 {
+    case = draw_case(u64(seed))
+    logs = best_of(dearest(case.saleable_logs()), 0, case.saw.kerf_cm)
+    var rng = random.new(~u64(seed))
+    quota = case.draw_quota(edit rng, logs)
+    if case.delivered(quota, logs.filter(log => log.mill != quota.mill)) == 0 { continue }
+    if quota.grade is none { for_mill += 1 } else { for_grade += 1 }
+  }
+
+  expect for_mill >= 40 and for_grade >= 10
 }
