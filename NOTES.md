@@ -11,7 +11,7 @@
 5. No log goes to a mill that isn't buying.
 6. A mistake in a price list, a measurement or a quota is reported with its place. It never gives a plan, and never brings the planning program down.
 7. A price list means the same, and is refused at the same line, whichever of the three line ends it has.
-8. No plan goes over a quota, and the use that it reports is exact. Rules 1, 2, 4 and 5 hold under quotas too.
+8. No mill gets more than a quota allows, whichever of its lists it buys by, and the reported use is exact. Rules 1, 2, 4 and 5 hold under quotas too.
 9. A search is never refused as too large if the plan without quotas keeps them all, nor because of a quota that no plan for that trunk could break.
 10. The same input always gets the same answer, and the order of the quotas doesn't change the cuts.
 11. An overlength never changes which logs are sold, where they begin, or what they fetch. The extra wood counts against no quota.
@@ -33,6 +33,7 @@
 - Waste and cuts cost nothing, and a stretch of waste is one piece.
 - Of plans that are worth the same, the one whose first log is nearest the butt wins, then the grade that was added first, and then the length that's listed first. The same goes for each later log, and one more log wins over none, even if it's worth 0 cents.
 - Ties are settled that way under quotas too, so of two plans that are worth the same, the winner may be the one that uses more of a quota.
+- For quotas, names are compared byte for byte, without the spaces around them. So a list whose mill name differs in a capital, an inner space or the way that an umlaut is encoded is another mill's.
 - A length counts as listed for a quota even if its row has `-` in every column. A log of 0 liters counts as a log, and a quota of 0 liters lets it through.
 - The order of the quotas doesn't change whether a search is too large, and nor does repeating one.
 - Only LF, CR LF and CR end a line, so what follows a form feed or a Unicode line separator in a comment or a name is part of that comment or name. A `#` only begins a comment at the start of a line.

@@ -19,7 +19,7 @@ Trunk 2:  66.56 EUR, and the quotas cost   0.00 EUR
 To ship the library, build it with `release` in place of `build`.
 
 ## A price list
-Each mill has one list, in UTF-8, with one or more grades. A line ends with LF, CR LF or a CR alone. One list may mix them, and the line numbers in refusals count them all. The demo's prices are made up.
+A list is in UTF-8, and has one mill's name and one or more grades. A line ends with LF, CR LF or a CR alone. One list may mix them, and the line numbers in refusals count them all. The demo's prices are made up.
 ```text
 # A line that begins like this is a comment.
 mill Sägewerk Huber
@@ -123,11 +123,12 @@ printf("%lld liters, %lld of %lld cents\n", (long long)answer.ok.used.data[0],
 bucking_drop_QuotaPlan(&answer.ok);
 ```
 - A quota names a mill, and may also name a `grade`, a `sold_length_cm` (without the allowance), or both. It covers the logs that match all that it names, and a log counts against every quota that covers it.
+- Each list that's added gets a new mill number, and `buyers` goes by those. But for quotas, lists with exactly the same mill name are one mill. A quota covers that mill's logs from all of them, older or newer, and one that names a grade covers the grades of exactly that name in them. So a mill with separate contracts needs a name for each, such as `Sägewerk Huber` and `Sägewerk Huber Kiefer`, and a new list has to spell its names as the old one did.
 - A grade's number is the one that a log has. Grades are numbered from 0 through the whole market, in the order in which they were added, and `bucking_Market_grade_name` gives each one's name.
 - The `amount` is in logs, or in the rounded liters that are paid for. It may be 0 or as large as `INT64_MAX`, and may be reached exactly.
 - Quotas may overlap or repeat, in any order. A quota doesn't make its mill a buyer, and a buyer with no quota takes any amount.
 - The answer has the most valuable `plan` that keeps every quota, how much of each is `used`, in the order given, and `value_without_quotas_cents`. If that's far more than the plan's value, the trunk may be better kept for the next contract.
-- A quota is refused, even if its mill isn't a buyer, if that mill doesn't exist, if the grade isn't one of that mill's, if the length isn't listed in the grade (or with no grade, in any of the mill's), if the amount is negative, or if the unit is neither of the two. The message gives the quota's number, counted from 1.
+- A quota is refused, even if its mill isn't a buyer, if that mill doesn't exist, if the grade isn't one of that mill's, if the length isn't listed in the grade (or with no grade, in any of the mill's), if the amount is negative, or if the unit is neither of the two. The grade and the length have to be in the very list that the quota names. The message gives the quota's number, counted from 1.
 
 ### When the search is too large
 A search may take 3 billion steps. Trying one log against one amount is a step, and storing a number counts as 32, so the limit comes to a few seconds and about 800 MB. Past it, the call is refused with `bucking_Refusal_search_too_large`, and never gives a lesser plan. The count doesn't depend on the machine, so the same input always gets the same answer.
@@ -162,7 +163,7 @@ These hold for every plan, with quotas or without. src/rules.stet and src/trunk.
 - An overlength from 0 to 50 never changes which logs are sold, where they begin, what they fetch or how much of a quota they use. Nor does it change whether or why a call is refused.
 
 These hold for any quotas. src/quota.stet says which are valid.
-- No plan goes over a quota, and the use that it reports is exact. A quota goes by the mill's number, so it doesn't cover a second list from the same mill, which has a number of its own.
+- No plan goes over a quota, and the use that it reports is exact. That counts the logs from every list with the same mill name, and for a grade, those of every grade with the same name in them.
 - The value without quotas is that of `best_plan`'s answer, and is never less than the plan's.
 
 These hold for refusals.

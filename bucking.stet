@@ -10,7 +10,7 @@ import ./src/list_rules { has_mistake, is_mill_of, is_valid }
 import ./src/overlength { run_on }
 import ./src/price_list
 import ./src/profile { Profile }
-import ./src/quota { BadQuota, Quota, check_quotas }
+import ./src/quota { BadQuota, Names, Quota, check_quotas }
 import ./src/quota_search { best_logs_within }
 import ./src/rules {
   add_up, are_acceptable, are_apart, are_needed, are_sawn, are_unambiguous, is_possible, keeps,
@@ -75,7 +75,8 @@ const max_search_steps = 3_000_000_000
 
 export fn Market.new() -> Market { Market { mill_names: [], grades: [] } }
 
-// Compiles one mill's price list from UTF-8 text, and returns that mill's number.
+// Compiles one mill's price list from UTF-8 text, and returns that mill's number. A second list
+// with the same mill name gets a number of its own, but comes under the same quotas.
 export fn Market.add_price_list(edit self, text: [u8]) -> Size fails BadPriceList {
   claim terminates
 
@@ -214,7 +215,7 @@ export fn Market.best_plan_within(
     if fails refusal {
       match refusal {
         :bad_quota(bad) => not are_valid and bad.is_in(quotas, @mill_names.size, @grades)
-        :search_too_large => are_valid and not keeps(unlimited.logs, quotas)
+        :search_too_large => are_valid and not keeps(unlimited.logs, quotas, @names())
         else => false
       }
     }
@@ -223,14 +224,16 @@ export fn Market.best_plan_within(
   // No plan goes over a quota, and the use that it reports is exact.
   claim if succeeds {
     result.used.size == quotas.size and every i, quota in quotas {
-      result.used[i] == use_of(result.plan.logs, quota) and result.used[i] <= quota.amount
+      result.used[i] == use_of(result.plan.logs, quota, @names()) and result.used[i] <= quota.amount
     }
   }
 
   // The invoices to a mill never come to more liters than are left of its contract.
   claim if succeeds {
     every quota in quotas {
-      if quota.is_contract() { @liters_invoiced(result.plan.logs, quota.mill) <= quota.amount }
+      if quota.is_contract() {
+        @liters_invoiced(result.plan.logs, quota.mill) <= quota.amount
+      }
     }
   }
 
@@ -265,7 +268,7 @@ export fn Market.best_plan_within(
   claim if succeeds {
     every rival: List<Log> {
       if is_possible(rival, @grades, buyers, trunk, saw.grid_cm, saw.kerf_cm)
-          and keeps(rival, quotas) {
+          and keeps(rival, quotas, @names()) {
         worth(rival) <= result.plan.value_cents
           and if worth(rival) == result.plan.value_cents {
             wins_tie(trimmed(result.plan.logs, @grades), rival, @grades, trunk)
@@ -287,16 +290,18 @@ export fn Market.best_plan_within(
   spacing = Spacing { grid_cm: saw.grid_cm, kerf_cm: saw.kerf_cm }
   unlimited = best_logs(@grades, buyers, profile, spacing)
   search = Search { grades: @grades, buyers, profile, spacing }
-  logs = best_logs_within(search, quotas, unlimited, max_search_steps) catch _ {
+  logs = best_logs_within(search, quotas, @names(), unlimited, max_search_steps) catch _ {
     fail :search_too_large
   }
 
   QuotaPlan {
-    used: quotas.map(quota => quota.used_by(logs)),
+    used: quotas.map(quota => quota.used_by(logs, @names())),
     plan: @plan_for(logs, profile, saw),
     value_without_quotas_cents: total_cents(unlimited),
   }
 }
+
+fn Market.names(self) -> Names { Names { mills: @mill_names, grades: @grades } }
 
 // The liters of all the logs whose invoices have this mill's name on them.
 spec fn Market.liters_invoiced(self, logs: [Log], mill: Int) -> Int {
@@ -330,7 +335,9 @@ fn Market.plan_for(self, chosen: [Log], profile: Profile, saw: Saw) -> Plan {
   proved require worth(chosen) <= max_plan_cents
   claim trimmed(result.logs, @grades) == chosen
   claim result.value_cents == worth(chosen) == worth(result.logs)
-  claim every quota: Quota { use_of(result.logs, quota) == use_of(chosen, quota) }
+  claim every quota: Quota {
+    use_of(result.logs, quota, @names()) == use_of(chosen, quota, @names())
+  }
 
   logs = run_on(chosen, @grades, profile, saw.kerf_cm, saw.overlength_cm)
   Plan {

@@ -7,8 +7,10 @@ import ./units { Amount, Liters, max_length_cm }
 
 // It covers the logs that match all that it names.
 pub data Quota {
+  // The number of one of the mill's lists. The quota covers every list with the same mill name.
   mill: Int,
-  // The number of one of that mill's grades, as a Log gives it.
+  // The number of one of that list's grades, as a Log gives it. The quota covers the grades of the
+  // same name in the mill's other lists too.
   grade: Int?,
   // A length that's paid for, so without the allowance.
   sold_length_cm: Int?,
@@ -16,6 +18,10 @@ pub data Quota {
   unit: Int,
   amount: Int,
 }
+
+// Says what the number of a mill or a grade stands for. Each price list brings new numbers, so a
+// quota goes by their names.
+pub data Names { mills: [Text], grades: [Grade] }
 
 pub type QuotaUnit = liters | logs
 
@@ -28,20 +34,23 @@ pub spec fn Quota.is_contract(self) -> Bool {
 }
 
 // Returns how much of the quota a log uses.
-pub fn Quota.share_of(self, log: Log) -> Liters {
-  claim result == counts_for(log, self)
+pub fn Quota.share_of(self, log: Log, names: Names) -> Liters {
+  claim result == counts_for(log, self, names)
 
-  if log.mill != @mill { return 0 }
-  if @grade is some(grade) and log.grade != grade { return 0 }
+  if names.mills.get(log.mill) != names.mills.get(@mill) { return 0 }
+  if @grade is some(grade) and names.grades.get(log.grade)?.name != names.grades.get(grade)?.name {
+    return 0
+  }
+
   if @sold_length_cm is some(length_cm) and log.sold_length_cm != length_cm { return 0 }
   if @unit == Int(QuotaUnit.logs) { 1 } else { log.liters }
 }
 
-pub fn Quota.used_by(self, logs: [Log]) -> Amount {
+pub fn Quota.used_by(self, logs: [Log], names: Names) -> Amount {
   proved require logs.size <= max_length_cm
-  claim result == use_of(logs, self)
+  claim result == use_of(logs, self, names)
 
-  logs.sum(log => Int(@share_of(log)))
+  logs.sum(log => Int(@share_of(log, names)))
 }
 
 // Each case holds the index of the quota that's wrong.

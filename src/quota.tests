@@ -12,12 +12,18 @@ const sample_log = Log {
   value_cents: 2_830,
 }
 
-test "a quota covers the logs that match all that it names" {
-  (mill, grade, length_cm) = (each(0, 1), each(none, 0, 1), each(none, 400, 410))
-  is_covered = mill == 0 and grade != 0 and length_cm != 410
-  logs = [sample_log, sample_log]
-  expect in_liters(0, mill, grade, length_cm).used_by(logs) == if is_covered { 566 } else { 0 }
-  expect in_logs(0, mill, grade, length_cm).used_by(logs) == if is_covered { 2 } else { 0 }
+test "a quota covers the logs that match all that it names, by either of their mill's lists" {
+  mills: List<Text> = ["Huber", "Moser", "Huber"]
+  grades = [(0, "B"), (0, "C"), (1, "C"), (2, "C"), (2, "B")].map(((mill, name)) => {
+    Grade { ..flat_grade(mill, []), name }
+  })
+
+  (mill, grade, length_cm) = (each(0..3), each(none, 0, 1, 2, 3, 4), each(none, 400, 410))
+  is_covered = mill != 1 and grade != 0 and grade != 4 and length_cm != 410
+  (logs, names) = ([sample_log, Log { ..sample_log, mill: 2, grade: 3 }], Names { mills, grades })
+  expect in_liters(0, mill, grade, length_cm).used_by(logs, names)
+    == if is_covered { 566 } else { 0 }
+  expect in_logs(0, mill, grade, length_cm).used_by(logs, names) == if is_covered { 2 } else { 0 }
 }
 
 // Checks a quota that comes second, in a market whose first mill has two grades.

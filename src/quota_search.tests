@@ -4,11 +4,13 @@ import ./samples { cone, flat_grade, in_liters, in_logs }
 import ./search { Spacing, best_logs }
 import ./trunk { Trunk }
 
+const mills: List<Text> = ["Huber", "Moser"]
+
 // At 300 mm, a log of 400 cm has 283 liters, and one of 500 cm has 353.
 fn three_grades() -> List<Grade> {
   [
     flat_grade(0, [(400, 10_000), (500, 11_000)]),
-    flat_grade(0, [(400, 8_000)]),
+    Grade { ..flat_grade(0, [(400, 8_000)]), name: "C" },
     flat_grade(1, [(400, 8_000)]),
   ]
 }
@@ -22,7 +24,8 @@ fn cut(
 ) -> List<(Int, Int, Int)> {
   (profile, spacing) = (Profile.of(trunk), Spacing { grid_cm: 1, kerf_cm: 1 })
   search = Search { grades, buyers: [0, 1], profile, spacing }
-  logs = best_logs_within(search, quotas, best_logs(grades, [0, 1], profile, spacing), max_steps)
+  unlimited = best_logs(grades, [0, 1], profile, spacing)
+  logs = best_logs_within(search, quotas, Names { mills, grades }, unlimited, max_steps)
   logs.map(log => (Int(log.from_cm), Int(log.to_cm), Int(log.grade)))
 }
 

@@ -3,7 +3,7 @@
 
 import ./grade { Grade, Limits, Log, Price, Row }
 import ./layout { Piece }
-import ./quota { Quota, QuotaUnit }
+import ./quota { Names, Quota, QuotaUnit }
 import ./scaling
 import ./trunk { Trunk }
 
@@ -124,22 +124,27 @@ pub spec fn real_end(
 
 pub spec fn worth(logs: [Log]) -> Int { logs.sum(log => log.value_cents) }
 
-// The log matches all that the quota names.
-spec fn is_covered(log: Log, quota: Quota) -> Bool {
-  quota.mill == log.mill
-    and (quota.grade is none or quota.grade == log.grade)
+// The log matches all that the quota names. Lists with the same name are one mill, and its grades
+// with the same name are one grade.
+spec fn is_covered(log: Log, quota: Quota, names: Names) -> Bool {
+  names.mills.get(quota.mill) == names.mills.get(log.mill)
+    and if quota.grade is some(number) {
+      names.grades.get(number)?.name == names.grades.get(log.grade)?.name
+    }
     and (quota.sold_length_cm is none or quota.sold_length_cm == log.sold_length_cm)
 }
 
-pub spec fn counts_for(log: Log, quota: Quota) -> Int {
-  if not is_covered(log, quota) { return 0 }
+pub spec fn counts_for(log: Log, quota: Quota, names: Names) -> Int {
+  if not is_covered(log, quota, names) { return 0 }
   if quota.unit == Int(QuotaUnit.logs) { 1 } else { log.liters }
 }
 
-pub spec fn use_of(logs: [Log], quota: Quota) -> Int { logs.sum(log => counts_for(log, quota)) }
+pub spec fn use_of(logs: [Log], quota: Quota, names: Names) -> Int {
+  logs.sum(log => counts_for(log, quota, names))
+}
 
-pub spec fn keeps(logs: [Log], quotas: [Quota]) -> Bool {
-  every quota in quotas { use_of(logs, quota) <= quota.amount }
+pub spec fn keeps(logs: [Log], quotas: [Quota], names: Names) -> Bool {
+  every quota in quotas { use_of(logs, quota, names) <= quota.amount }
 }
 
 // The index of the row that prices the log, among the rows of its grade.

@@ -12,9 +12,9 @@ spec fn Round.skips_no_mark(self, from_cm: Int, to_cm: Int) -> Bool {
 spec fn Round.is_cutting(self, move: Move, log: Log) -> Bool {
   @skips_no_mark(@search.rest_after(log), move.to_cm)
     and move.value_cents == log.value_cents
-    and move.used.first == counts_for(log, @first)
+    and move.used.first == counts_for(log, @first, @names)
     and move.used.others.size == @others.size
-    and every q, quota in @others { move.used.others[q] == counts_for(log, quota) }
+    and every q, quota in @others { move.used.others[q] == counts_for(log, quota, @names) }
 }
 
 spec fn Round.is_wasting(self, move: Move, at_cm: Int) -> Bool {
@@ -60,9 +60,9 @@ spec fn Round.chosen(
 spec fn Round.is_open(self, logs: [Log], at_cm: Int, first: Int, others: [Amount]) -> Bool {
   is_plan(logs, @search)
     and if logs.size > 0 { at_cm <= logs[0].from_cm }
-    and use_of(logs, @first) <= first
+    and use_of(logs, @first, @names) <= first
     and others.size == @others.size
-    and every q, quota in @others { use_of(logs, quota) <= others[q] }
+    and every q, quota in @others { use_of(logs, quota, @names) <= others[q] }
 }
 
 // Every log is at least 1 cm long.
@@ -179,8 +179,9 @@ proof fn no_rival_wins(
     spec rest = if i < here.size { rival[1..] } else { rival }
     spec left = less(others, move.used.others)
     prove every quota: Quota {
-      use_of(rival, quota) == counts_for(rival[0], quota) + use_of(rival[1..], quota)
-        and use_of(rival[1..], quota) >= 0
+      use_of(rival, quota, round.names)
+          == counts_for(rival[0], quota, round.names) + use_of(rival[1..], quota, round.names)
+        and use_of(rival[1..], quota, round.names) >= 0
     }
 
     prove move.fits(first, others)
@@ -216,11 +217,11 @@ proof fn chosen_is_best(round: Round, moves_at: [List<Move>], amounts: Amounts) 
   require every q, quota in round.others { amounts.others[q] == quota.amount }
 
   spec logs = round.chosen(moves_at, 0, amounts.first, amounts.others)
-  claim is_best(logs, round.search, [round.first] + round.others)
+  claim is_best(logs, round.search, [round.first] + round.others, round.names)
 
   chosen_is_open(round, moves_at, 0, amounts.first, amounts.others)
   prove every rival: List<Log> {
-    if is_plan(rival, round.search) and keeps(rival, [round.first] + round.others) {
+    if is_plan(rival, round.search) and keeps(rival, [round.first] + round.others, round.names) {
       worth(rival) <= worth(logs)
         and if worth(rival) == worth(logs) {
           wins_tie(logs, rival, round.search.grades, round.search.profile.trunk)
