@@ -1,0 +1,65 @@
+// The forester's own cases for a diameter that was typed wrongly, with the demo's three lists.
+
+import ../bucking { Refusal, Saw, explain_refusal }
+import ../src/samples { defect, in_liters, measured }
+import ../src/trunk { Trunk }
+import ./demo { demo_market, gruber, huber, moser }
+
+const saw = Saw { grid_cm: 1, kerf_cm: 1 }
+const buyers = [huber, gruber, moser]
+
+fn trunk_with(middle_mm: Int, tip_mm: Int = 300) -> Trunk {
+  measured(1000, [(0, 400), (500, middle_mm), (1000, tip_mm)])
+}
+
+// Returns the trunk's value in cents, or the message that it's refused with.
+fn answer_for(trunk: Trunk, has_quotas: Bool) -> Text {
+  market = demo_market()
+  plan = (if has_quotas {
+    market.best_plan_within(trunk, saw, buyers, [in_liters(50_000, huber)]).plan
+  } else {
+    market.best_plan(trunk, saw, buyers)
+  }) catch refusal {
+    return explain_refusal(refusal)
+  }
+
+  "{plan.value_cents}"
+}
+
+test "a diameter that's more than twice the one before it is refused, with both their numbers" {
+  has_quotas = each(false, true)
+  expect answer_for(trunk_with(each(3500, 801)), has_quotas)
+    == "diameter 2 is more than twice diameter 1, so one of them must be wrong"
+  expect answer_for(trunk_with(each(0, 149)), has_quotas)
+    == "diameter 3 is more than twice diameter 2, so one of them must be wrong"
+}
+
+test "a trunk may double, and thin as fast as it likes" {
+  (trunk, cents) =
+    each((trunk_with(350), 9_344), (trunk_with(150), 4_796), (trunk_with(350, tip_mm: 0), 6_773))
+
+  expect answer_for(trunk, each(false, true)) == "{cents}"
+}
+
+test "a diameter that's out of range is refused as that" {
+  expect answer_for(trunk_with(20_001), each(false, true))
+    == "diameter 2 must be from 0 to 20000 mm"
+}
+
+test "any other mistake is reported before such a pair, even one in a quota" {
+  (market, slip) = (demo_market(), trunk_with(3500))
+  expect market.best_plan(trunk_with(3500, tip_mm: -1), saw, buyers) fails Refusal.bad_trunk(
+    :diameter_out_of_range(2)
+  )
+  expect market.best_plan(Trunk { ..slip, length_cm: 1001 }, saw, buyers) fails Refusal.bad_trunk(
+    :tip_not_measured
+  )
+  expect market.best_plan(
+    Trunk { ..slip, defects: [defect(:rot, 0, 5, 101)] },
+    saw,
+    buyers,
+  ) fails Refusal.bad_trunk(:defect_out_of_range(0))
+  expect market.best_plan_within(slip, saw, buyers, [in_liters(-1, huber)]) fails Refusal.bad_quota(
+    :negative_amount(0)
+  )
+}
