@@ -333,6 +333,9 @@ fn Market.plan_for(self, chosen: [Log], profile: Profile, saw: Saw) -> Plan {
   proved require are_apart(chosen, saw.kerf_cm)
     and are_acceptable(chosen, @grades, profile.trunk, 0)
   proved require worth(chosen) <= max_plan_cents
+
+  // Every plan is made here, so no call can plan a trunk that wasn't checked for a jump.
+  proved require profile.trunk.never_jumps()
   claim trimmed(result.logs, @grades) == chosen
   claim result.value_cents == worth(chosen) == worth(result.logs)
   claim every quota: Quota {

@@ -91,6 +91,15 @@ pub spec fn Trunk.is_well_measured(self) -> Bool {
     }
 }
 
+// The diameter at this index is more than twice the one just before it.
+pub spec fn Trunk.jumps_at(self, i: Int) -> Bool {
+  0 < i < @diameters.size and @diameters[i].mm > 2 * @diameters[i - 1].mm
+}
+
+pub spec fn Trunk.never_jumps(self) -> Bool {
+  every i in 0..@diameters.size { not @jumps_at(i) }
+}
+
 // The measurement that `bad` names is wrong in the way that it says.
 pub spec fn Trunk.has_mistake(self, bad: BadTrunk) -> Bool {
   match bad {
