@@ -9,13 +9,14 @@
 3. No other plan that keeps to this, and to any quotas, on the same cutting grid is worth more. A search that's too large is refused, and never gives a lesser plan.
 4. The total is what the buyers' price lists say that they pay for those logs.
 5. No log goes to a mill that isn't buying.
-6. A mistake in a price list, a measurement or a quota is reported with its place. It never gives a plan, and never brings the planning program down.
+6. A mistake in a price list, a measurement or a quota is reported with its place. It never gives a plan, and never brings the planning program down. The slips that README.md leaves to the planning program don't count as such mistakes.
 7. A price list means the same, and is refused at the same line, whichever of the three line ends it has.
 8. No mill gets more than a quota allows, whichever of its lists it buys by, and the reported use is exact. Rules 1, 2, 4 and 5 hold under quotas too.
 9. A search is never refused as too large if the plan without quotas keeps them all, nor because of a quota that no plan for that trunk could break.
 10. The same input always gets the same answer, and the order of the quotas doesn't change the cuts.
 11. An overlength never changes which logs are sold, where they begin, or what they fetch. The extra wood counts against no quota.
 12. No log is longer than its sold length, its allowance and the overlength together.
+13. No trunk is planned that has a diameter more than twice the one before it.
 
 ## Other rules
 - Every log begins a whole number of grid steps from the butt. It ends where its length says, so a coarse grid leaves thin discs of waste between logs, unless the overlength lets it run on.
@@ -40,6 +41,6 @@
 - A price has a point or a comma before at most two decimals, and no separator for thousands. A price of 0 is refused, and so are a length that's listed twice in a grade and columns that overlap.
 - Two grades in one list can't have the same name. Names are compared exactly, so `B` and `b` are two grades. A mill whose allowance or limits depend on the length needs a name for each, such as `B kurz` and `B lang`.
 - A column may hold just one diameter, as `20-20` does, and `thickest` may equal `thinnest`.
-- Only one mistake is reported at a time. A line that's missing from a grade is reported at its `grade` line, and a repeated line where it's repeated. Messages count lines, diameters, defects, buyers and quotas from 1. The saw, the buyers and the trunk are checked before the quotas, and those in the order given. The overlength is checked straight after the kerf.
+- Only one mistake is reported at a time. A line that's missing from a grade is reported at its `grade` line, and a repeated line where it's repeated. Messages count lines, diameters, defects, buyers and quotas from 1. The saw, the buyers and the trunk are checked before the quotas, and those in the order given. The overlength is checked straight after the kerf. A diameter that's more than twice the one before it is looked for last, after the quotas.
 - To rule out overflow, lengths go up to 200 m, diameters and knots to 20 m, bend to 1000 mm/m and prices to a million euros a cubic meter. A larger number is refused.
 - A market's lists can't be changed or removed. For new prices, add the new list and stop naming the old one as a buyer, or make a new market. Each list slows every plan down, even if it's not a buyer.

@@ -77,6 +77,8 @@ int main(void) {
 }
 ```
 - Positions are in centimeters from the butt. Diameters are in millimeters under bark, from one at the butt to one at the tip, and the trunk tapers evenly between them.
+- A trunk is refused with `bucking_BadTrunk_diameter_jumps` if a diameter is more than twice the one just before it, as when 3500 is typed for 350, or 0 for a missed reading. The message gives the numbers of the first such pair from the butt, since either may be wrong. A trunk may thin as fast as it likes.
+- Other slips within the ranges are the planning program's to catch, such as a butt that's too thick, or diameters or a list's `middle` columns in the wrong unit. The library plans with those as they're given.
 - A knot spoils at least as much of the trunk's length as its own diameter, and is taken to lie in the middle of the stretch that's given. If that stretch is shorter than the diameter, it grows at both ends by the same whole number of centimeters: the fewest that make it long enough. So a knot of 90 mm from 410 to 411 counts from 406 to 415. What would lie beyond the butt or the tip is dropped, and measurements are checked as they were given.
 - Any other knot counts as it's given, and so do rot and bend, so give those the whole stretch that they spoil. A log may begin or end exactly where the stretch that counts does.
 - `buyers` are the mills that may have this trunk's logs, in any amount. To limit that, see Quotas.
@@ -156,6 +158,7 @@ These hold for every text that's given as a price list. src/list_rules.stet defi
 
 These hold for every plan, with quotas or without. src/rules.stet and src/trunk.stet define their terms.
 - Logs, saw cuts and waste lie end to end, and add up exactly to the trunk's length. A saw cut parts any two pieces of wood. Each cut is beside a log, and none is wider than the saw.
+- The trunk has no diameter that's more than twice the one just before it.
 - Every log goes to one of the buyers, and meets its grade's limits along its whole length, including its allowance and any wood that's left on. A knot counts over its given stretch, and for half its diameter each way from that stretch's middle.
 - Each log has the price that its grade gives for its sold length and its middle diameter. Its volume follows the formula in NOTES.md to the nearest liter, its value is right to the nearest cent, and the total is the sum of the values.
 - No other plan is worth more, if it has the same grid, saw and buyers and keeps the same quotas. Ties are settled as NOTES.md says.
@@ -167,13 +170,13 @@ These hold for any quotas. src/quota.stet says which are valid.
 - The value without quotas is that of `best_plan`'s answer, and is never less than the plan's.
 
 These hold for refusals.
-- `best_plan` refuses just when a measurement, the saw or a buyer's number is invalid, and it names a mistake that's really there.
-- `best_plan_within` refuses the same input for the same reason. Otherwise it refuses for a bad quota just when there is one, and names a quota and a mistake that it really has.
+- `best_plan` refuses just when a measurement, the saw or a buyer's number is invalid, and it names a mistake that's really there. A diameter that's more than twice the one before it is named only if nothing else is wrong, and is the first such from the butt.
+- `best_plan_within` refuses the same input for the same reason, except that a bad quota is reported before such a diameter. Otherwise it refuses for a bad quota just when there is one, and names a quota and a mistake that it really has.
 - Its only other refusal is that the search is too large, and that never comes if the plan without quotas keeps them all. If that plan breaks a quota, it isn't proved that you get a plan, and with several tight quotas you may not (see When the search is too large).
 
 No price list, measurement or quota makes the library panic, and adding a list and planning always end.
 
-The proofs stop at the values that `Market`'s functions return. They don't say which mistake is reported if there are several, how long a call takes, or how much memory it needs (see What can end the process).
+The proofs stop at the values that `Market`'s functions return. Apart from what's said above, they don't say which mistake is reported if there are several, how long a call takes, or how much memory it needs (see What can end the process).
 
 ## What's only tested
 - The messages of `explain_price_list` and `explain_refusal`, including the numbers in them. A test has each one word for word.

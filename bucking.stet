@@ -68,6 +68,8 @@ pub type Refusal =
   | search_too_large
   | overlength_out_of_range
 
+spec fn is_jump(refusal: Refusal) -> Bool { refusal is :bad_trunk(:diameter_jumps(_)) }
+
 // README.md says what this comes to in time and in memory. One quota in liters with one in logs
 // must never reach it on the demo's lists. On a trunk of 30 m, those would take under 2.5 billion
 // steps even if every row could have its thickest log at every centimeter.
@@ -131,12 +133,15 @@ export fn Market.best_plan(self, trunk: Trunk, saw: Saw, buyers: [Int]) -> Plan 
   claim terminates
 
   // Only bad input is refused.
-  claim succeeds
-    == (trunk.is_well_measured()
-      and 1 <= saw.grid_cm <= max_length_cm
-      and 0 <= saw.kerf_cm <= max_length_cm
-      and 0 <= saw.overlength_cm <= 50
-      and every mill in buyers { 0 <= mill < @mill_names.size })
+  spec is_in_range = trunk.is_well_measured()
+    and 1 <= saw.grid_cm <= max_length_cm
+    and 0 <= saw.kerf_cm <= max_length_cm
+    and 0 <= saw.overlength_cm <= 50
+    and every mill in buyers { 0 <= mill < @mill_names.size }
+  claim succeeds == (is_in_range and trunk.never_jumps())
+
+  // A jump between two diameters is only reported if nothing else is wrong.
+  claim if fails refusal { is_jump(refusal) == is_in_range }
 
   // A refusal names something that really is wrong.
   claim if fails refusal {
@@ -189,7 +194,7 @@ export fn Market.best_plan(self, trunk: Trunk, saw: Saw, buyers: [Int]) -> Plan 
     }
   }
 
-  profile = @check_input(trunk, saw, buyers)
+  profile = @check_input(trunk, saw, buyers, [])
   spacing = Spacing { grid_cm: saw.grid_cm, kerf_cm: saw.kerf_cm }
   @plan_for(best_logs(@grades, buyers, profile, spacing), profile, saw)
 }
@@ -204,12 +209,18 @@ export fn Market.best_plan_within(
 ) -> QuotaPlan fails Refusal {
   claim terminates
 
-  // What `best_plan` refuses is refused for the same reason.
-  claim if @best_plan(trunk, saw, buyers) fails refusal { fails refusal }
+  // What `best_plan` refuses is refused for the same reason, but a bad quota comes before a jump.
+  spec are_valid = every quota in quotas { quota.is_valid(@mill_names.size, @grades) }
+  claim if @best_plan(trunk, saw, buyers) fails refusal {
+    if is_jump(refusal) and not are_valid {
+      fails :bad_quota(bad) and bad.is_in(quotas, @mill_names.size, @grades)
+    } else {
+      fails refusal
+    }
+  }
 
   // Otherwise it's refused for a bad quota, just if there is one. A search is never too large if
   // the plan without quotas keeps them all.
-  spec are_valid = every quota in quotas { quota.is_valid(@mill_names.size, @grades) }
   claim if succeeds { are_valid }
   claim if @best_plan(trunk, saw, buyers) returns unlimited {
     if fails refusal {
@@ -284,9 +295,7 @@ export fn Market.best_plan_within(
     }
   }
 
-  profile = @check_input(trunk, saw, buyers)
-  check_quotas(quotas, @mill_names.size, @grades) catch bad { fail :bad_quota(bad) }
-
+  profile = @check_input(trunk, saw, buyers, quotas)
   spacing = Spacing { grid_cm: saw.grid_cm, kerf_cm: saw.kerf_cm }
   unlimited = best_logs(@grades, buyers, profile, spacing)
   search = Search { grades: @grades, buyers, profile, spacing }
@@ -308,10 +317,12 @@ spec fn Market.liters_invoiced(self, logs: [Log], mill: Int) -> Int {
   logs.sum(log => if @mill_names.get(log.mill) == @mill_names.get(mill) { log.liters } else { 0 })
 }
 
-// Returns the trunk's profile, or fails at the first mistake in the saw, the buyers or the trunk.
-fn Market.check_input(self, trunk: Trunk, saw: Saw, buyers: [Int]) -> Profile fails Refusal {
+// Returns the trunk's profile, or fails at the first mistake in the input.
+fn Market.check_input(self, trunk: Trunk, saw: Saw, buyers: [Int], quotas: [Quota]) -> Profile
+    fails Refusal {
   claim if succeeds {
     result.trunk == trunk
+      and trunk.never_jumps()
       and 1 <= saw.grid_cm <= max_length_cm
       and 0 <= saw.kerf_cm <= max_length_cm
       and 0 <= saw.overlength_cm <= max_overlength_cm
@@ -324,7 +335,12 @@ fn Market.check_input(self, trunk: Trunk, saw: Saw, buyers: [Int]) -> Profile fa
     fail :unknown_buyer(index)
   }
 
-  Profile.of(trunk) catch bad { fail :bad_trunk(bad) }
+  profile = Profile.of(trunk) catch bad { fail :bad_trunk(bad) }
+  check_quotas(quotas, @mill_names.size, @grades) catch bad { fail :bad_quota(bad) }
+
+  // This comes last, so that it never hides another mistake, even one in a quota.
+  trunk.check_for_jumps() catch bad { fail :bad_trunk(bad) }
+  profile
 }
 
 // Gives the chosen logs their real ends, and lays out the cuts and the waste around them.
@@ -394,6 +410,11 @@ pub proof fn overlength_changes_no_sale_within(
 
   claim if market.best_plan_within(trunk, exact_saw, buyers, quotas) fails refusal {
     market.best_plan_within(trunk, saw, buyers, quotas) fails refusal
+  }
+
+  // Both saws pass the same checks, so the searches get the same input.
+  prove if market.check_input(trunk, exact_saw, buyers, quotas) returns profile {
+    market.check_input(trunk, saw, buyers, quotas) returns profile
   }
 }
 

@@ -133,6 +133,7 @@ test explain_refusal {
   :bad_trunk(:defect_misplaced(4))       => "defect 5 must cover at least 1 cm, and lie within the trunk"
   :bad_trunk(:defect_out_of_range(5))    => "defect 6 has an impossible size"
   :bad_trunk(:defect_of_unknown_kind(6)) => "defect 7 must be a knot, rot or bend"
+  :bad_trunk(:diameter_jumps(7))         => "diameter 8 is more than twice diameter 7, so one of them must be wrong"
   :bad_quota(:unknown_mill(0))           => "quota 1 names a mill that doesn't exist"
   :bad_quota(:unknown_grade(1))          => "quota 2 names a grade that isn't one of its mill's"
   :bad_quota(:unlisted_length(2))        => "quota 3 names a length that isn't listed for its mill or grade"

@@ -51,7 +51,8 @@ pub spec fn Defect.reaches_into(self, from_cm: Int, to_cm: Int) -> Bool {
       and max(20 * from_cm, middle - @size) < min(20 * to_cm, middle + @size))
 }
 
-// A case that holds a number gives the index of the diameter or the defect that's wrong.
+// A case that holds a number gives the index of the diameter or the defect that's wrong. For
+// `diameter_jumps`, it's that diameter or the one before it.
 pub type BadTrunk =
   | length_out_of_range
   | butt_not_measured
@@ -61,6 +62,7 @@ pub type BadTrunk =
   | defect_misplaced(Size)
   | defect_out_of_range(Size)
   | defect_of_unknown_kind(Size)
+  | diameter_jumps(Size)
 
 BadTrunk is Shown {
   fn text(self) -> Text {
@@ -73,6 +75,8 @@ BadTrunk is Shown {
       :defect_misplaced(i) => "defect {i + 1} must cover at least 1 cm, and lie within the trunk"
       :defect_out_of_range(i) => "defect {i + 1} has an impossible size"
       :defect_of_unknown_kind(i) => "defect {i + 1} must be a knot, rot or bend"
+      :diameter_jumps(i) =>
+        "diameter {i + 1} is more than twice diameter {i}, so one of them must be wrong"
     }
   }
 }
@@ -116,6 +120,7 @@ pub spec fn Trunk.has_mistake(self, bad: BadTrunk) -> Bool {
       and defect.known_kind() is some(kind)
       and not 0 <= defect.size <= kind.max_size
     :defect_of_unknown_kind(i) => @defects.get(i) is some(defect) and defect.known_kind() is none
+    :diameter_jumps(i) => @jumps_at(i) and every j in 0..i { not @jumps_at(j) }
   }
 }
 
@@ -131,7 +136,7 @@ pub spec fn Trunk.diameter_at(self, at_cm: Int) -> (Int, Int) {
   (below.mm + rise.floor_div(run), below.mm + rise.ceil_div(run))
 }
 
-// Fails at the first measurement that can't be right.
+// Fails at the first measurement that's missing, misplaced or out of range.
 pub fn Trunk.check(self) fails BadTrunk {
   claim succeeds == @is_well_measured()
   claim if fails bad { @has_mistake(bad) }
@@ -150,5 +155,17 @@ pub fn Trunk.check(self) fails BadTrunk {
     if not 0 <= defect.from_cm < defect.to_cm <= @length_cm { fail :defect_misplaced(i) }
     kind = defect.known_kind() else fail :defect_of_unknown_kind(i)
     if not 0 <= defect.size <= kind.max_size { fail :defect_out_of_range(i) }
+  }
+}
+
+// Fails at the first diameter that's more than twice the one before it. No tree swells like that,
+// so one of the two was typed wrongly or missed.
+pub fn Trunk.check_for_jumps(self) fails BadTrunk {
+  proved require @is_well_measured()
+  claim succeeds == @never_jumps()
+  claim if fails bad { bad is :diameter_jumps(_) and @has_mistake(bad) }
+
+  for i in 1..@diameters.size {
+    if @diameters[i].mm > 2 * @diameters[i - 1].mm { fail :diameter_jumps(i) }
   }
 }

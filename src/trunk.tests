@@ -22,6 +22,16 @@ test "a bad diameter is named" {
   expect cone(900, 400, each(-1, 20_001)).check() fails :diameter_out_of_range(1)
 }
 
+test "the first jump from the butt is named" {
+  twice = measured(900, [(0, 400), (100, 100), (200, 201), (300, 100), (900, 900)])
+  expect twice.check_for_jumps() fails :diameter_jumps(2)
+  expect cone(900, 0, 1).check_for_jumps() fails :diameter_jumps(1)
+}
+
+test "a diameter is only compared with the one just before it" {
+  expect measured(900, [(0, 100), (1, 200), (2, 400), (3, 0), (900, 0)]).check_for_jumps() succeeds
+}
+
 test "a defect has to cover some of the trunk, and nothing else" {
   (from_cm, to_cm) = each((-1, 10), (890, 901), (50, 50), (60, 50))
   defects = [defect(:knot, 0, 5, 30), defect(:rot, from_cm, to_cm, 10)]

@@ -39,12 +39,15 @@ static int64_t below(int64_t limit) {
 }
 
 // The trunk tapers evenly if it's measured just at its ends. Otherwise it swells and shrinks, so it
-// offers every diameter everywhere, which is the hardest case.
+// offers every diameter everywhere, which is the hardest case. No diameter is more than twice the
+// one before it, since that's refused.
 static void draw_trunk(int thinnest_mm, int thickest_mm, int step_cm) {
   trunk.diameters.size = 0;
   for (int at_cm = 0; at_cm <= LENGTH_CM; at_cm += step_cm) {
     int64_t mm = thinnest_mm + below(thickest_mm - thinnest_mm + 1);
     if (step_cm == LENGTH_CM) mm = at_cm == 0 ? thickest_mm : thinnest_mm;
+    int64_t most_mm = at_cm == 0 ? thickest_mm : 2 * diameters[trunk.diameters.size - 1].mm;
+    if (mm > most_mm) mm = most_mm;
     diameters[trunk.diameters.size++] = (bucking_Diameter){at_cm, mm};
   }
 }
