@@ -1,0 +1,45 @@
+// The forester's own cases for a price list that was cut short.
+
+import ../bucking { explain_price_list }
+import ./demo { demo_market, huber_list }
+
+// Returns the message that a list is refused with, and checks that this adds nothing.
+fn refusal_of(list: [u8]) -> Text? {
+  var market = demo_market()
+  _ = market.add_price_list(list) catch bad {
+    expect market == demo_market()
+    return explain_price_list(bad)
+  }
+
+  none
+}
+
+fn cut_short_at(line: Int) -> Text {
+  "line {line}: the list may be cut short, and needs a line end after its last line"
+}
+
+test "a list that's cut off inside a price is refused at that line" {
+  at = huber_list.find_bytes("98,00") else panic("the list has that price")
+  expect refusal_of(huber_list[..at + 1]) == cut_short_at(12)
+}
+
+test "a list needs its last line end, of any kind" {
+  end = each("\n", "\r\n", "\r")
+  list = huber_list.replace("\n", end)
+  expect refusal_of(list) is none
+  expect refusal_of(list[..list.size - end.size]) == cut_short_at(24)
+}
+
+test "so does a last line that's a comment, or only spaces" {
+  expect refusal_of(concat([huber_list, each("# more", "  ")])) == cut_short_at(25)
+}
+
+test "any other mistake is reported before a missing line end" {
+  expect refusal_of("") == "line 1: a line such as `mill Sägewerk Huber` is missing"
+
+  at = huber_list.find_bytes("98,00") else panic("the list has that price")
+  expect refusal_of(huber_list[..at])
+    == "line 12: there must be one price or `-` for each column of `middle`"
+  expect refusal_of(huber_list[..at + 1].replace("40 mm", "4 cm"))
+    == "line 7: write this like `knots 40 mm`"
+}
