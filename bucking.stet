@@ -95,6 +95,9 @@ export fn Market.add_price_list(edit self, text: [u8]) -> Size fails BadPriceLis
     }
   }
 
+  // A list that's cut off inside a line is never accepted.
+  claim if succeeds { text.last() == '\n' or text.last() == '\r' }
+
   // A list that's refused changes nothing, and one that's added leaves the others as they were.
   claim if fails { identical(self, old self) }
   claim (old @mill_names).is_prefix_of(@mill_names) and (old @grades).is_prefix_of(@grades)

@@ -1,7 +1,9 @@
-// The forester's own cases for a price list that was cut short.
+// The forester's own cases for a price list that was cut short, and made-up lists cut at each byte.
 
-import ../bucking { explain_price_list }
+import random
+import ../bucking { Market, explain_price_list }
 import ./demo { demo_market, huber_list }
+import ./mills { draw_mill }
 
 // Returns the message that a list is refused with, and checks that this adds nothing.
 fn refusal_of(list: [u8]) -> Text? {
@@ -42,4 +44,14 @@ test "any other mistake is reported before a missing line end" {
     == "line 12: there must be one price or `-` for each column of `middle`"
   expect refusal_of(huber_list[..at + 1].replace("40 mm", "4 cm"))
     == "line 7: write this like `knots 40 mm`"
+}
+
+test "wherever a list is cut off, it's refused unless that's between two lines" (seed: u64) {
+  var rng = random.new(seed)
+  list = draw_mill(edit rng).price_list(edit rng)
+  for at, last_byte in list.bytes {
+    var market = Market.new()
+    _ = market.add_price_list(list.bytes[..at + 1]) catch _ { continue }
+    expect last_byte is '\n' | '\r'
+  }
 }
