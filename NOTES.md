@@ -17,6 +17,7 @@
 11. An overlength never changes which logs are sold, where they begin, or what they fetch. The extra wood counts against no quota.
 12. No log is longer than its sold length, its allowance and the overlength together.
 13. No trunk is planned that has a diameter more than twice the one before it.
+14. A list that's cut off inside a line is never accepted.
 
 ## Other rules
 - Every log begins a whole number of grid steps from the butt. It ends where its length says, so a coarse grid leaves thin discs of waste between logs, unless the overlength lets it run on.
@@ -38,9 +39,10 @@
 - A length counts as listed for a quota even if its row has `-` in every column. A log of 0 liters counts as a log, and a quota of 0 liters lets it through.
 - The order of the quotas doesn't change whether a search is too large, and nor does repeating one.
 - Only LF, CR LF and CR end a line, so what follows a form feed or a Unicode line separator in a comment or a name is part of that comment or name. A `#` only begins a comment at the start of a line.
+- Spaces after a list's last line end are a line that has no end, so that list is refused as cut short.
 - A price has a point or a comma before at most two decimals, and no separator for thousands. A price of 0 is refused, and so are a length that's listed twice in a grade and columns that overlap.
 - Two grades in one list can't have the same name. Names are compared exactly, so `B` and `b` are two grades. A mill whose allowance or limits depend on the length needs a name for each, such as `B kurz` and `B lang`.
 - A column may hold just one diameter, as `20-20` does, and `thickest` may equal `thinnest`.
-- Only one mistake is reported at a time. A line that's missing from a grade is reported at its `grade` line, and a repeated line where it's repeated. Messages count lines, diameters, defects, buyers and quotas from 1. The saw, the buyers and the trunk are checked before the quotas, and those in the order given. The overlength is checked straight after the kerf. A diameter that's more than twice the one before it is looked for last, after the quotas.
+- Only one mistake is reported at a time. A line that's missing from a grade is reported at its `grade` line, and a repeated line where it's repeated. A missing last line end is reported only if the list has no other mistake, so a list that's cut short may be refused for what it lost, such as a price. Messages count lines, diameters, defects, buyers and quotas from 1. The saw, the buyers and the trunk are checked before the quotas, and those in the order given. The overlength is checked straight after the kerf. A diameter that's more than twice the one before it is looked for last, after the quotas.
 - To rule out overflow, lengths go up to 200 m, diameters and knots to 20 m, bend to 1000 mm/m and prices to a million euros a cubic meter. A larger number is refused.
 - A market's lists can't be changed or removed. For new prices, add the new list and stop naming the old one as a buyer, or make a new market. Each list slows every plan down, even if it's not a buyer.

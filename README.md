@@ -45,6 +45,8 @@ grade Fichte B
 
 A grade needs every one of these lines, with its unit, and a name that no other grade in its list has. `thickest`, `knots`, `rot` and `bend` may say `any`.
 
+The last line needs its line end too, even if it's a comment. Without one, the list may have been cut short, so it's refused at that line with `bucking_Mistake_cut_short`, unless it has another mistake. A list that's cut exactly between two lines can't be told from a shorter one.
+
 ## Calling it
 ```c
 #include <stdio.h>
@@ -152,6 +154,7 @@ What reaches the limit is nearly always two or more tight quotas in liters, sinc
 ## What's proved
 These hold for every text that's given as a price list. src/list_rules.stet defines the format, and each mistake.
 - A list is accepted just when it has no mistake. One that's refused leaves the market as it was, and the refusal gives a line number and a mistake that the list really has there.
+- A list that doesn't end with a line end is never accepted. If that's its only mistake, it's refused for that at its last line, and otherwise for one of the others.
 - A list has the same lines, with the same numbers, whether they end with LF, CR LF or CR.
 - An accepted list gives the mill and its grades the names, limits, allowances, lengths and prices that were written, and no others. Grades and lengths keep their order.
 - No two grades in a list have the same name, and no grade has two prices for the same length and thickness.

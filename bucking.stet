@@ -6,7 +6,7 @@ must not panic
 import ./src/grade { Grade, Log }
 import ./src/layout { Piece, pieces_around }
 import ./src/list_lines { BadPriceList, read_lines }
-import ./src/list_rules { has_mistake, is_mill_of, is_valid }
+import ./src/list_rules { has_mistake, is_cut_short, is_mill_of, is_valid }
 import ./src/overlength { run_on }
 import ./src/price_list
 import ./src/profile { Profile }
@@ -82,10 +82,13 @@ export fn Market.new() -> Market { Market { mill_names: [], grades: [] } }
 export fn Market.add_price_list(edit self, text: [u8]) -> Size fails BadPriceList {
   claim terminates
 
-  // A refusal names a mistake that's really on that line. `read_lines` has claims of its own.
+  // A refusal names a mistake that's really on that line, and a missing line end only if nothing
+  // else is wrong. `read_lines` has claims of its own.
   claim if read_lines(text) fails bad { fails bad }
   claim if read_lines(text) returns lines {
-    if fails bad { has_mistake(lines, bad) }
+    if fails bad {
+      if is_valid(lines) { is_cut_short(text, bad) } else { has_mistake(lines, bad) }
+    }
   }
 
   // A list that's added has no mistake, and has the names, limits and prices that the mill wrote.

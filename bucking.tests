@@ -11,6 +11,7 @@ const huber = """
     allowance 10 cm
     middle        20-29 30+
     length 500 cm 90    100
+
   """
 
 const moser = """
@@ -24,6 +25,7 @@ const moser = """
     allowance 0 cm
     middle        10+
     length 240 cm 50
+
   """
 
 const saw = Saw { grid_cm: 1, kerf_cm: 1 }
@@ -66,7 +68,7 @@ test "a trunk that nobody buys is all waste" {
 
 test "a list with a mistake adds nothing, not even its good grades" {
   var market = Market.new()
-  expect market.add_price_list("{huber}\ngrade C") fails BadPriceList { line: 11, .. }
+  expect market.add_price_list("{huber}grade C") fails BadPriceList { line: 11, .. }
   expect market.mill_name(0) is none and market.grade_name(0) is none
   expect market.add_price_list(moser) == 0
 }
@@ -76,7 +78,7 @@ test "a grade that a mill lists twice is refused, so that its old price can't be
   cheaper = grade_b.replace("90    100", "70    80")
 
   var market = Market.new()
-  expect market.add_price_list("{huber}\n{cheaper}") fails BadPriceList {
+  expect market.add_price_list("{huber}{cheaper}") fails BadPriceList {
     line: 11,
     mistake: :repeated(:grade),
   }
@@ -115,7 +117,7 @@ test "under quotas too, a bad saw, buyer or trunk is refused, and before a bad q
 
 test "a quota may name a length that's listed with no price" {
   var market = Market.new()
-  mill = market.add_price_list("{moser}\nlength 300 cm -")
+  mill = market.add_price_list("{moser}length 300 cm -\n")
   quota = in_logs(0, mill, none, 300)
   expect market.best_plan_within(cone(800, 400, 300), saw, [mill], [quota]).used == [0]
 }

@@ -2,7 +2,8 @@
 // one.
 
 import ./list_rules {
-  all_lines, are_lines_of, between_line_ends, is_line_of, is_unreadable, keyword_in,
+  all_lines, are_lines_of, between_line_ends, ends_with_line_end, is_cut_short, is_line_of,
+  is_unreadable, keyword_in,
 }
 
 pub table Keyword | example: Str {
@@ -29,6 +30,7 @@ pub type Mistake =
   | columns_out_of_order
   | wrong_price_count
   | bad_price
+  | cut_short
 
 // The first line is number 1.
 pub data BadPriceList { line: Int, mistake: Mistake }
@@ -46,6 +48,7 @@ BadPriceList is Shown {
       :columns_out_of_order => "the columns must go from thin to thick, without overlapping"
       :wrong_price_count => "there must be one price or `-` for each column of `middle`"
       :bad_price => "a price must be from 0.01 to 1000000 euros, written like 92 or 92.50 or 92,50"
+      :cut_short => "the list may be cut short, and needs a line end after its last line"
     }
 
     "line {@line}: {advice}"
@@ -92,6 +95,15 @@ pub fn read_lines(bytes: [u8]) -> List<Line> fails BadPriceList {
 }
 
 const line_ends = ascii_set("\r\n")
+
+// A last line that has no line end may have lost more than that, such as the end of a price.
+pub fn check_last_line_end(bytes: [u8]) fails BadPriceList {
+  claim succeeds == ends_with_line_end(bytes)
+  claim if fails bad { is_cut_short(bytes, bad) }
+
+  if bytes.last() is some(last) and line_ends.has(last) { return }
+  fail BadPriceList { line: split_lines(bytes).size, mistake: :cut_short }
+}
 
 // The standard `lines` won't do, since it doesn't end a line at a CR alone.
 fn split_lines(bytes: [u8]) -> List<[u8]> {

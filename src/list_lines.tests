@@ -47,6 +47,7 @@ test advice {
   :columns_out_of_order    => "the columns must go from thin to thick, without overlapping"
   :wrong_price_count       => "there must be one price or `-` for each column of `middle`"
   :bad_price               => "a price must be from 0.01 to 1000000 euros, written like 92 or 92.50 or 92,50"
+  :cut_short               => "the list may be cut short, and needs a line end after its last line"
 }
 
 test "a misspelled keyword is answered with all the right ones" {

@@ -29,6 +29,15 @@ pub proof fn any_line_end_will_do(lines: [List<u8>], end: [u8]) {
   if lines.size > 1 { any_line_end_will_do(lines[1..], end) }
 }
 
+pub spec fn ends_with_line_end(text: [u8]) -> Bool { text.last() == '\n' or text.last() == '\r' }
+
+// `bad` names the text's last line, and that has no line end.
+pub spec fn is_cut_short(text: [u8], bad: BadPriceList) -> Bool {
+  bad.mistake == :cut_short
+    and bad.line == between_line_ends(text).size
+    and not ends_with_line_end(text)
+}
+
 // A line's first word, or none if it's blank or a comment.
 pub spec fn keyword_in(raw: [u8]) -> [u8]? {
   word = try raw.word_list().first()
@@ -295,7 +304,7 @@ pub spec fn have_own_names(headings: [Line]) -> Bool {
 // One of the grade's lines has this mistake. A line that's missing is reported at the heading.
 pub spec fn grade_has_mistake(heading: Line, body: [Line], bad: BadPriceList) -> Bool {
   match bad.mistake {
-    :missing(:mill) | :missing(:grade) | :not_utf8 | :unknown_keyword => false
+    :missing(:mill) | :missing(:grade) | :not_utf8 | :unknown_keyword | :cut_short => false
     :missing(keyword) => bad.line == heading.number and lines_with(body, keyword).size == 0
     :repeated(keyword) => is_repeat(body, keyword, bad.line)
     :limits_crossed => any line in lines_with(body, :thickest) {
@@ -311,7 +320,7 @@ pub spec fn grade_has_mistake(heading: Line, body: [Line], bad: BadPriceList) ->
   }
 }
 
-// The line that `bad` names has that mistake. A list is valid if this holds for no `bad`.
+// The line that `bad` names has that mistake. The lines are valid if this holds for no `bad`.
 pub spec fn has_mistake(lines: [Line], bad: BadPriceList) -> Bool {
   title = lines.first() else return bad.line == 1 and bad.mistake == :missing(:mill)
   if title.keyword != :mill {

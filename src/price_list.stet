@@ -3,13 +3,13 @@
 part proofs/price_list
 
 import ./grade { Grade, Limits, Price, Row }
-import ./list_lines { BadPriceList, Keyword, Line, read_lines }
+import ./list_lines { BadPriceList, Keyword, Line, check_last_line_end, read_lines }
 import ./list_rules {
   Ends, amount_in, are_limits_of, are_rows_of, body_in, cells_in, cents_in, columns_in, ends_in,
-  grade_has_mistake, has_mistake, has_own_mistake, have_own_names, headings_in, is_bad_column,
-  is_bad_number, is_grade_of, is_mill_of, is_price, is_price_of, is_row_of, is_upper_limit,
-  is_valid, is_well_written, largest_of, lines_with, number_in, repeats_name, split_at_headings,
-  unit_of,
+  ends_with_line_end, grade_has_mistake, has_mistake, has_own_mistake, have_own_names, headings_in,
+  is_bad_column, is_bad_number, is_cut_short, is_grade_of, is_mill_of, is_price, is_price_of,
+  is_row_of, is_upper_limit, is_valid, is_well_written, largest_of, lines_with, number_in,
+  repeats_name, split_at_headings, unit_of,
 }
 import ./profile { Flaws }
 import ./rules { are_disjoint, are_unambiguous }
@@ -29,8 +29,12 @@ pub fn compile(text: [u8], mill: Size) -> PriceList fails BadPriceList {
   }
 
   claim if read_lines(text) returns lines {
-    if fails bad { has_mistake(lines, bad) }
+    if fails bad {
+      if is_valid(lines) { is_cut_short(text, bad) } else { has_mistake(lines, bad) }
+    }
   }
+
+  claim if succeeds { ends_with_line_end(text) }
 
   claim if succeeds {
     every grade in result.grades { grade.mill == mill and are_unambiguous(grade.rows) }
@@ -70,7 +74,12 @@ pub fn compile(text: [u8], mill: Size) -> PriceList fails BadPriceList {
   if sections.is_empty() { fail title.failure(:missing(:grade)) }
   check_names_differ(lines.filter(line => line.keyword == :grade))
   proof mistakes_are_in_sections(sections, lines)
-  PriceList { mill_name, grades: sections.map(section => read_grade(section, mill)) }
+  grades = sections.map(section => read_grade(section, mill))
+
+  // This comes last, so that it never hides another mistake.
+  prove is_valid(lines)
+  check_last_line_end(text)
+  PriceList { mill_name, grades }
 }
 
 // With two grades of one name, a log would get the higher price and the looser limits.

@@ -13,13 +13,14 @@ const list = """
     middle        15-19  20-29  35+
     length 400 cm 78,50  92     101.25
     length 500 cm -      95.5   -
+
   """
 
 // Returns the list with one of its lines replaced.
 fn with_line(number: Int, text: Str) -> Text {
   var lines = list.lines().map(line => "{line}")
   lines[number - 1] = text
-  lines.join("\n")
+  lines.join("\n") + "\n"
 }
 
 fn failure_of(text: [u8]) -> BadPriceList? {
@@ -66,9 +67,10 @@ test "each grade has its own lines, in any order, and `any` lifts a limit" {
     knots any
     thickest any
     thinnest 7 cm
+
     """
 
-  grades = compile("{list}\n{firewood}", 0).grades
+  grades = compile("{list}{firewood}", 0).grades
   expect grades.map(grade => grade.rows.size) == [2, 1]
   expect grades[0] == compile(list, 0).grades[0]
   expect grades[1].limits == Limits {
@@ -79,7 +81,7 @@ test "each grade has its own lines, in any order, and `any` lifts a limit" {
 }
 
 test "the examples that messages give make a valid list" {
-  expect failure_of(Keyword.all.map(keyword => keyword.example).join("\n")) is none
+  expect failure_of(Keyword.all.map(keyword => "{keyword.example}\n").join("")) is none
 }
 
 test "a line that was left out is reported at its grade" {
@@ -134,20 +136,20 @@ test "a mistake is reported at its line" {
 }
 
 test "a length is refused the second time, whatever is listed in between" {
-  again = "{list}\nlength {each(400, 500)} cm 1 2 3"
+  again = "{list}length {each(400, 500)} cm 1 2 3\n"
   expect failure_of(again) == BadPriceList { line: 12, mistake: :repeated(:length) }
 }
 
 test "a grade's name is refused the second time, whatever is listed in between" {
   body = list.lines()[2..].join("\n")
-  two_grades = "{list}\ngrade Fichte C\n{body}"
+  two_grades = "{list}grade Fichte C\n{body}\n"
   expect failure_of(two_grades) is none
-  expect failure_of("{two_grades}\ngrade {each("Fichte B", " Fichte C\r")}\n{body}")
+  expect failure_of("{two_grades}grade {each("Fichte B", " Fichte C\r")}\n{body}\n")
     == BadPriceList { line: 22, mistake: :repeated(:grade) }
 }
 
 test "lengths keep the order in which they're listed" {
-  rows = compile("{list}\nlength 300 cm 1 2 3", 0).grades[0].rows
+  rows = compile("{list}length 300 cm 1 2 3\n", 0).grades[0].rows
   expect rows.map(row => row.length_cm) == [400, 500, 300]
 }
 
@@ -217,7 +219,7 @@ test "any mix of line ends gives the same grades, or the same refusal" (seed: u6
     mixed.add(["\r", "\r\n", "\n"][rng.below(if mixed.ends_with("\r") { 2 } else { 3 })])
   }
 
-  plain = lines.join("\n")
+  plain = lines.join("\n") + "\n"
   expect failure_of(mixed) == failure_of(plain)
   if failure_of(plain) is none { expect compile(mixed, 0) == compile(plain, 0) }
 }

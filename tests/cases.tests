@@ -18,6 +18,7 @@ const huber = """
   allowance 10 cm
   middle 15+
   length 400 cm 100
+
   """
 
 fn plan_for(list: Str, length_cm: Int, defects: [Defect] = []) -> Plan {
@@ -75,13 +76,13 @@ test "a knot is checked as it was given" {
 }
 
 test "a row of prices after a comment that ends with a CR alone isn't lost" {
-  plan = plan_for("{huber}\n# long logs\rlength 500 cm 200\n", 510)
+  plan = plan_for("{huber}# long logs\rlength 500 cm 200\n", 510)
   expect logs_of(plan) == [(0, 510)] and plan.logs[0].liters == 353
   expect plan.value_cents == 7_060
 }
 
 test "a list means the same, and is refused at the same line, with each line end" {
-  list = "{huber}\n".replace("\n", each("\n", "\r\n", "\r"))
+  list = huber.replace("\n", each("\n", "\r\n", "\r"))
   expect plan_for(list, 510).value_cents == 2_830
   expect plan_for(list.replace("rot 0 %", "rot 0 mm"), 510) fails BadPriceList {
     line: 6,

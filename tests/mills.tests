@@ -87,7 +87,9 @@ fn draw_cents(edit rng: Rng) -> Int? {
 pub fn Mill.price_list(self, edit rng: Rng) -> Text {
   var lines: List<Text> = ["mill {@name}"]
   for grade in @grades { lines.append(grade.lines(edit rng)) }
-  lines.map(line => line + gap(edit rng)).join("")
+
+  // A gap may indent the next line, but nothing may follow the last line end.
+  lines.map(line => line + gap(edit rng)).join("").trim_suffix("\t")
 }
 
 // Ends a line, and may add a blank line or a comment.
