@@ -17,6 +17,8 @@ diff test/c/planner.txt dist/planner.txt
 compile test/c/api_test.c dist/api_test
 dist/api_test
 
+. test/c/readme.sh
+
 # This one is timed, so it has no sanitizer.
 cc -O2 -Wall -Wextra -Werror -iquote dist/c test/c/quota_speed.c dist/c/libbucking.a -pthread \
   -o dist/quota_speed
