@@ -109,7 +109,7 @@ With the demo's lists, a sound trunk of 1030 cm that's 300 mm thick is then cut 
 - An initializer that leaves it out makes it 0, and then nothing is left on. Name the fields, as above: `{10, 1}` works too, but `-Wextra` warns about it. If you assign the fields one by one, start from `{0}` or assign all three.
 
 ## Quotas
-A quota is the most that one trunk may deliver to a mill. The library remembers nothing, so pass what's left of each contract or order with each trunk. This goes on from the example above:
+A quota is the most that one trunk may deliver to a mill. The library remembers nothing, so pass what's left of each contract or order with each trunk. This goes in the first example, after its `printf`:
 ```c
 bucking_Quota quotas[] = {
   // 400 liters are left of the contract.
@@ -133,6 +133,55 @@ bucking_drop_QuotaPlan(&answer.ok);
 - Quotas may overlap or repeat, in any order. A quota doesn't make its mill a buyer, and a buyer with no quota takes any amount.
 - The answer has the most valuable `plan` that keeps every quota, how much of each is `used`, in the order given, and `value_without_quotas_cents`. If that's far more than the plan's value, the trunk may be better kept for the next contract.
 - A quota is refused, even if its mill isn't a buyer, if that mill doesn't exist, if the grade isn't one of that mill's, if the length isn't listed in the grade (or with no grade, in any of the mill's), if the amount is negative, or if the unit is neither of the two. The grade and the length have to be in the very list that the quota names. The message gives the quota's number, counted from 1.
+
+### A quota for a grade
+Write a grade as `.grade = {true, 1}`, and a length as `.sold_length_cm = {true, 400}`.
+
+**Never give either a bare number.** C takes that for the flag, so `.grade = 1` covers grade 0, as any other number does but 0, and `.grade = 0` covers the whole mill. Likewise `.sold_length_cm = 400` names a length of 0 cm, which is refused. The library can't tell what was meant, and gcc only warns with `-Wall`.
+
+This program stops Huber's Fichte C, so a knotty trunk goes to Moser. Build and run it like the demo, in the project's folder.
+```c
+#include <stdio.h>
+#include "bucking.h"
+
+int main(void) {
+  const char *paths[] = {
+    "demo/price_lists/huber.txt", "demo/price_lists/gruber.txt", "demo/price_lists/moser.txt",
+  };
+  int64_t mills[3];
+  bucking_Market market;
+  bucking_Market_new(&market);
+  for (int i = 0; i < 3; i++) {
+    uint8_t text[4096];
+    FILE *file = fopen(paths[i], "rb");
+    if (!file) return 1;
+    bucking_Bytes list = {text, fread(text, 1, sizeof text, file)};
+    if (!feof(file)) return 1;  // Some of the list wasn't read.
+    fclose(file);
+
+    bucking_IntOrBadPriceList mill = bucking_Market_add_price_list(&market, list);
+    if (mill.kind != bucking_IntOrBadPriceList_ok) return 1;
+    mills[i] = mill.ok;
+  }
+
+  bucking_Diameter diameters[] = {{.at_cm = 0, .mm = 300}, {.at_cm = 1030, .mm = 300}};
+  bucking_Defect knots = {.kind = bucking_DefectKind_knot, .from_cm = 0, .to_cm = 1030, .size = 60};
+  bucking_Trunk trunk = {.length_cm = 1030, .diameters = {diameters, 2, 0}, .defects = {&knots, 1, 0}};
+  bucking_Saw saw = {.grid_cm = 1, .kerf_cm = 1};
+
+  // Huber's list was added first, so its Fichte B is grade 0 and its Fichte C is grade 1.
+  bucking_Quota quota = {.mill = mills[0], .grade = {true, 1}, .unit = bucking_QuotaUnit_logs, .amount = 0};
+  bucking_QuotaPlanOrRefusal answer = bucking_Market_best_plan_within(
+    &market, &trunk, &saw, (bucking_IntSlice){mills, 3}, (bucking_QuotaSlice){&quota, 1});
+  if (answer.kind != bucking_QuotaPlanOrRefusal_ok) return 1;
+
+  printf("%lld used, %zu logs, %lld of %lld cents\n", (long long)answer.ok.used.data[0],
+    answer.ok.plan.logs.size, (long long)answer.ok.plan.value_cents,
+    (long long)answer.ok.value_without_quotas_cents);  // 0 used, 3 logs, 4084 of 6212 cents
+  bucking_drop_QuotaPlan(&answer.ok);
+  bucking_drop_Market(&market);
+}
+```
 
 ### When the search is too large
 A search may take 3 billion steps. Trying one log against one amount is a step, and storing a number counts as 32, so the limit comes to a few seconds and about 800 MB. Past it, the call is refused with `bucking_Refusal_search_too_large`, and never gives a lesser plan. The count doesn't depend on the machine, so the same input always gets the same answer.
@@ -188,6 +237,7 @@ The proofs stop at the values that `Market`'s functions return. Apart from what'
 - The times in the table for quotas, and that its first two rows always get a plan. test/c/quota_speed.c tries about a hundred trunks. The memory was measured by hand.
 - That the quotas' order, a repeated quota and one that no plan could break make no difference to whether a search is too large.
 - That the overlength is checked straight after the kerf, and is 0 if it's left out.
+- That this page's two programs and its other example of quotas run as shown.
 - The C interface and the demo, including memory, threads, the largest trunk, and that it lets any measurement through to be checked.
 
 The tests also make up mills and small trunks, write the mills' lists as text, and compare every log with a model that tries every plan, with quotas and without, and with overlengths from 0 to 3 cm.

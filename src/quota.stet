@@ -11,8 +11,12 @@ pub data Quota {
   mill: Int,
   // The number of one of that list's grades, as a Log gives it. The quota covers the grades of the
   // same name in the mill's other lists too.
+  // In C, write `{true, 1}` for grade 1. Never give a bare number, which is taken for grade 0, or
+  // if it's 0, for every grade.
   grade: Int?,
   // A length that's paid for, so without the allowance.
+  // In C, write `{true, 400}` for 400 cm. Never give a bare number, which is taken for 0 cm, or if
+  // it's 0, for every length.
   sold_length_cm: Int?,
   // The number of a QuotaUnit.
   unit: Int,

@@ -2,7 +2,7 @@
 
 import ../bucking { QuotaPlan, Refusal, Saw }
 import ../src/quota { Quota }
-import ../src/samples { cone, in_liters, in_logs, measured }
+import ../src/samples { cone, defect, in_liters, in_logs, measured }
 import ../src/trunk { Trunk }
 import ./demo {
   demo_market, fichte_a, fichte_b, fichte_c, first_trunk, gruber, huber, industrieholz, moser,
@@ -60,6 +60,13 @@ test "a quota on a grade sells a log under another" {
   answer = plan_for(plain_trunk(), [in_logs(1, huber, fichte_b)])
   expect logs_of(answer) == [(fichte_b, 0, 510), (fichte_c, 511, 1021)]
   expect answer.used == [1] and answer.plan.value_cents == 6_918
+}
+
+test "with none of a grade allowed, a knotty trunk goes to another mill" {
+  trunk = cone(1030, 300, 300, [defect(:knot, 0, 1030, 60)])
+  answer = plan_for(trunk, [in_logs(0, huber, fichte_c)])
+  expect logs_of(answer) == [(palette, 0, 245), (palette, 246, 611), (palette, 612, 977)]
+  expect answer.used == [0] and values_of(answer) == (4_084, 6_212)
 }
 
 test "a quota on a length covers it in every grade" {
