@@ -13,6 +13,7 @@ compile() {
 compile demo/planner.c dist/planner
 dist/planner > dist/planner.txt
 diff test/c/planner.txt dist/planner.txt
+. test/c/demo.sh
 
 compile test/c/api_test.c dist/api_test
 dist/api_test
