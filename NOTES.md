@@ -46,3 +46,4 @@
 - Only one mistake is reported at a time. A line that's missing from a grade is reported at its `grade` line, and a repeated line where it's repeated. A missing last line end is reported only if the list has no other mistake, so a list that's cut short may be refused for what it lost, such as a price. Messages count lines, diameters, defects, buyers and quotas from 1. The saw, the buyers and the trunk are checked before the quotas, and those in the order given. The overlength is checked straight after the kerf. A diameter that's more than twice the one before it is looked for last, after the quotas.
 - To rule out overflow, lengths go up to 200 m, diameters and knots to 20 m, bend to 1000 mm/m and prices to a million euros a cubic meter. A larger number is refused.
 - A market's lists can't be changed or removed. For new prices, add the new list and stop naming the old one as a buyer, or make a new market. Each list slows every plan down, even if it's not a buyer.
+- When the demo falls back on a coarser grid, what it says that the quotas cost is measured against the best plan on that same grid. The next trunk begins on the usual grid again, and any other refusal stops the demo.

@@ -16,6 +16,8 @@ Trunk 2:  66.56 EUR, and the quotas cost   0.00 EUR
    325 to  326  cut
    326 to  836  log 500 cm x 29 cm   35.64 EUR  Sägewerk Huber, Fichte B
 ```
+If a search is too large on its grid of 1 cm, the demo tries 10, 20, 50 and 100 cm in turn, and says which it used. If all are too large, it says so, leaves that trunk uncut and goes on.
+
 To ship the library, build it with `release` in place of `build`.
 
 ## A price list
@@ -196,7 +198,7 @@ These times are for the demo's lists, a grid of 1 cm, and trunks up to 30 m long
 | Any other 50 or fewer | A plan or a refusal within 10 s and 1 GB | 2.4 s, with under 700 MB |
 
 What reaches the limit is nearly always two or more tight quotas in liters, since their amounts multiply. After such a refusal, you can:
-- Use a coarser grid. One of 10 cm takes about a tenth of the steps.
+- Use a coarser grid, as the demo does. One of 10 cm takes about a tenth of the steps.
 - Leave a mill whose contract is nearly filled out of `buyers` for this trunk.
 - Give an order in logs instead of liters, or keep the trunk until there's a new contract.
 

@@ -43,7 +43,9 @@ static const bucking_Trunk inventory[] = {
   {.length_cm = 2400, .diameters = LIST(stout), .defects = LIST(crown)},
 };
 
-static const bucking_Saw saw = {.grid_cm = 1, .kerf_cm = 1};
+// The first is the usual grid. Each of the others is tried if the search is too large on the one
+// before it, which can happen when several contracts are nearly filled.
+static const int64_t grids_cm[] = {1, 10, 20, 50, 100};
 
 static void stop(const char *subject, bucking_Text reason) {
   fprintf(stderr, "%s: %.*s\n", subject, (int)reason.size, reason.data);
@@ -91,8 +93,9 @@ static void print_plan(const bucking_Market *market, const bucking_Plan *plan) {
   }
 }
 
-// Each quota is what's left of a contract.
-static bucking_QuotaPlan plan_trunk(const bucking_Market *market, const bucking_Trunk *trunk) {
+// Returns false if the search is too large. Each quota is what's left of a contract.
+static bool plan_trunk(
+  const bucking_Market *market, const bucking_Trunk *trunk, int64_t grid_cm, bucking_QuotaPlan *plan) {
   int64_t buyers[COUNT(contracts)];
   bucking_Quota quotas[COUNT(contracts)];
   for (size_t mill = 0; mill < COUNT(contracts); mill++) {
@@ -104,21 +107,37 @@ static bucking_QuotaPlan plan_trunk(const bucking_Market *market, const bucking_
     };
   }
 
+  bucking_Saw saw = {.grid_cm = grid_cm, .kerf_cm = 1};
   bucking_QuotaPlanOrRefusal answer = bucking_Market_best_plan_within(market, trunk, &saw,
     (bucking_IntSlice){buyers, COUNT(buyers)}, (bucking_QuotaSlice){quotas, COUNT(quotas)});
   if (answer.kind == bucking_QuotaPlanOrRefusal_failed) {
+    if (answer.failed.kind == bucking_Refusal_search_too_large) return false;
     stop("no plan", bucking_explain_refusal(&answer.failed));
   }
-  return answer.ok;
+  *plan = answer.ok;
+  return true;
 }
 
 static void cut_trunk(const bucking_Market *market, size_t index) {
-  bucking_QuotaPlan answer = plan_trunk(market, &inventory[index]);
+  bucking_QuotaPlan answer;
+  size_t grid = 0;
+  while (!plan_trunk(market, &inventory[index], grids_cm[grid], &answer)) {
+    if (grid + 1 == COUNT(grids_cm)) {
+      printf("Trunk %zu: left uncut, since the search is too large even on a grid of %" PRId64 " cm\n",
+        index + 1, grids_cm[grid]);
+      return;
+    }
+    grid++;
+  }
+
   printf("Trunk %zu:", index + 1);
   print_euros(answer.plan.value_cents);
   printf(", and the quotas cost");
   print_euros(answer.value_without_quotas_cents - answer.plan.value_cents);
   putchar('\n');
+  if (grid > 0) {
+    printf("  The search was too large, so this plan is on a grid of %" PRId64 " cm.\n", grids_cm[grid]);
+  }
   print_plan(market, &answer.plan);
 
   for (size_t mill = 0; mill < COUNT(contracts); mill++) {
