@@ -1,7 +1,7 @@
 # Notes
 
 ## Open questions
-- Would a mill take unpaid extra wood that's outside its limits? The ticket for the overlength doesn't mention limits, but rule 2 covers a log's whole length. So for now a log doesn't run on if any of the extra wood is too thin, too thick, or has a defect that's over the limit of the grade that it's sold as. That disc is sawn off, and the cut isn't saved.
+None.
 
 ## Rules that must always hold
 1. Logs, saw cuts and waste add up exactly to the trunk's length in centimeters, and no wood is counted twice.
@@ -22,6 +22,7 @@
 ## Other rules
 - Every log begins a whole number of grid steps from the butt. It ends where its length says, so a coarse grid leaves thin discs of waste between logs, unless the overlength lets it run on.
 - A log runs on to one saw cut below the next log, or the last one to the tip, if that adds no more than the overlength, which is from 0 to 50 cm. It goes all the way or not at all, and nothing is added to its lower end.
+- A mill takes no extra wood outside its limits, even unpaid. A disc that's outside those of the grade that its log is sold as is sawn off.
 - Ties are settled before any log runs on, so of two plans that are worth the same, the winner may be the one that takes more cuts.
 - Bend is a marked stretch of the trunk, and a log that holds any of that stretch has all of that bend. A cut through a crook doesn't straighten the halves.
 - A log is paid by the cubic meter, from its sold length and the diameter under bark at the middle of that length, rounded down to whole centimeters (Huber's formula).

@@ -39,3 +39,8 @@ The six above are still open. These three are new, and the worst is first. They 
 1. **A quota that's written `.grade = 1` covers the wrong grade.** The right form is `.grade = {true, 1}`, which README.md shows only for a length. C takes the bare number as the flag, so any number but 0 means grade 0, and 0 means the whole mill. gcc says nothing without `-Wall`. Give Huber `.grade = 1` (Fichte C) and 0 logs, on a trunk of 1030 cm and 300 mm with knots of 60 mm all along it. Two Fichte C logs are sold, and `used` is 0. If the trunk is sound, it fetches 62.12 EUR instead of 76.24. Should README.md show a quota for a grade, and warn of this?
 2. **A slip that stays within the ranges gives a plan without warning.** Take a trunk of 1000 cm that's 400, 350 and 300 mm thick at 0, 500 and 1000. With 3500 typed for 350, Gruber gets one log of 48,106 liters, and the plan is worth 10,102.26 EUR instead of 93.44. With 0 for a missed reading it's worth 13.10 EUR, and with all three in centimeters it's all waste. Likewise `middle` is the only line of numbers that has no unit, so `middle 150-199 200-249 250-399 400+` is accepted, and Fichte B is then never sold. NOTES.md's rule 6 says that a mistake never gives a plan. Should such numbers be refused, or is that the planning program's job?
 3. **One mill's contract can make the search too large by itself.** This adds to the second question above. Take a mill with three grades for knots up to 40 mm, 80 mm and any size, at up to 120, 98.40 and 72 EUR, each in lengths from 300 to 600 cm in steps of 50. With 2000 liters left, of which 1000 may be of the best grade, the demo's first trunk is refused. A grid of 10 cm gets a plan. With lengths in steps of 10 cm, a sound trunk of 30 m, from 600 to 200 mm, is refused on that grid too. Are contracts with a share for each grade expected?
+
+## The owner's answers to both reviews
+- **Mended:** the first review's gaps 1 and 3, and for gap 2, the demo now tries coarser grids. Of the second review's, gap 1 has an example and a warning, and for gap 2, a diameter that's more than twice the one before it is refused.
+- **Settled:** a mill takes no extra wood outside its limits, even unpaid.
+- **Accepted as they are:** all the other gaps above, including the limit on searches and other slips within the ranges.

@@ -98,7 +98,7 @@ test "a bad overlength is refused, after the kerf and before the buyers, trunk a
   expect market.best_plan_within(trunk, saw, [mill], [in_liters(705, mill)]) fails refusal
 }
 
-// The ticket has no case for this. Rule 2 in NOTES.md decides it.
+// A mill takes no extra wood outside its limits, even unpaid.
 test "a rotten disc is sawn off, and a sound one on the same trunk is left on" {
   plan = plan_for(cylinder(1045, [defect(:rot, 512, 516, 60)]), saw_with(50))
   expect pieces_of(plan)
