@@ -1,6 +1,6 @@
 import ./src/samples { cone, defect, in_logs }
 
-const huber = """
+const sawmill_list = """
   mill Sägewerk Huber
   grade B
     thinnest 20 cm
@@ -14,7 +14,7 @@ const huber = """
 
   """
 
-const moser = """
+const pallet_list = """
   mill Paletten Moser
   grade D
     thinnest 10 cm
@@ -32,8 +32,8 @@ const saw = Saw { grid_cm: 1, kerf_cm: 1 }
 
 fn two_mills() -> Market {
   var market = Market.new()
-  expect market.add_price_list(huber) == 0
-  expect market.add_price_list(moser) == 1
+  expect market.add_price_list(sawmill_list) == 0
+  expect market.add_price_list(pallet_list) == 1
   market
 }
 
@@ -55,7 +55,7 @@ test "a tie between two lengths goes to the one that the mill listed first" {
   (rows, winner_cm) = each(("{short}\n{long}", 400), ("{long}\n{short}", 500))
 
   var market = Market.new()
-  mill = market.add_price_list(moser.replace("length 240 cm 50", rows))
+  mill = market.add_price_list(pallet_list.replace("length 240 cm 50", rows))
   plan = market.best_plan(cone(500, 300, 300), saw, [mill])
   expect plan.logs.map(log => log.sold_length_cm) == [winner_cm]
 }
@@ -68,17 +68,17 @@ test "a trunk that nobody buys is all waste" {
 
 test "a list with a mistake adds nothing, not even its good grades" {
   var market = Market.new()
-  expect market.add_price_list("{huber}grade C") fails BadPriceList { line: 11, .. }
+  expect market.add_price_list("{sawmill_list}grade C") fails BadPriceList { line: 11, .. }
   expect market.mill_name(0) is none and market.grade_name(0) is none
-  expect market.add_price_list(moser) == 0
+  expect market.add_price_list(pallet_list) == 0
 }
 
 test "a grade that a mill lists twice is refused, so that its old price can't be charged" {
-  (_, some(grade_b)) = huber.cut('\n') else panic("the list has a grade")
+  (_, some(grade_b)) = sawmill_list.cut('\n') else panic("the list has a grade")
   cheaper = grade_b.replace("90    100", "70    80")
 
   var market = Market.new()
-  expect market.add_price_list("{huber}{cheaper}") fails BadPriceList {
+  expect market.add_price_list("{sawmill_list}{cheaper}") fails BadPriceList {
     line: 11,
     mistake: :repeated(:grade),
   }
@@ -86,7 +86,7 @@ test "a grade that a mill lists twice is refused, so that its old price can't be
 
 test "a new list may have the grades' names that another list has" {
   var market = two_mills()
-  expect market.add_price_list(huber) == 2
+  expect market.add_price_list(sawmill_list) == 2
   expect market.grade_name(2) == market.grade_name(0)
 }
 
@@ -117,7 +117,7 @@ test "under quotas too, a bad saw, buyer or trunk is refused, and before a bad q
 
 test "a quota may name a length that's listed with no price" {
   var market = Market.new()
-  mill = market.add_price_list("{moser}length 300 cm -\n")
+  mill = market.add_price_list("{pallet_list}length 300 cm -\n")
   quota = in_logs(0, mill, none, 300)
   expect market.best_plan_within(cone(800, 400, 300), saw, [mill], [quota]).used == [0]
 }

@@ -11,6 +11,7 @@ const moser_list: [u8] = embed "../demo/price_lists/moser.txt"
 pub const huber = 0
 pub const gruber = 1
 pub const moser = 2
+pub const demo_mills = [huber, gruber, moser]
 
 pub const fichte_b = 0
 pub const fichte_c = 1

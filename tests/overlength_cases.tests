@@ -1,31 +1,12 @@
 // The forester's own cases for the overlength, with the demo's three price lists.
 
 import ../bucking { Plan, Refusal, Saw }
-import ../src/samples { cone, defect, in_liters }
-import ../src/trunk { Defect, Trunk }
-import ./demo { demo_market, fichte_b, first_trunk, gruber, huber, moser }
-
-const buyers = [huber, gruber, moser]
+import ../src/samples { defect, in_liters }
+import ./demo { demo_market, fichte_b, first_trunk, huber }
+import ./plans { cylinder, ends_of, pieces_of, plan_for, plan_within }
 
 fn saw_with(overlength_cm: Int, kerf_cm: Int = 1) -> Saw {
   Saw { grid_cm: 10, kerf_cm, overlength_cm }
-}
-
-fn cylinder(length_cm: Int, defects: [Defect] = []) -> Trunk { cone(length_cm, 300, 300, defects) }
-
-// With no quotas to keep, both calls have to give the same plan.
-fn plan_for(trunk: Trunk, saw: Saw) -> Plan {
-  market = demo_market()
-  plan = market.best_plan(trunk, saw, buyers)
-  expect market.best_plan_within(trunk, saw, buyers, []).plan == plan
-  plan
-}
-
-// Describes the pieces, and checks that the list of logs has the same ends.
-fn pieces_of(plan: Plan) -> Text {
-  expect plan.logs.map(log => (log.from_cm, log.to_cm))
-    == plan.pieces.filter(piece => piece.kind == :log).map(piece => (piece.from_cm, piece.to_cm))
-  plan.pieces.map(piece => "{piece.kind.name} {piece.from_cm}-{piece.to_cm}").join(", ")
 }
 
 test "a disc is left on a log, and isn't paid for" {
@@ -71,7 +52,7 @@ test "waste at the butt stays" {
 
 test "the extra wood counts against no quota" {
   quotas = [in_liters(705, huber)]
-  answer = demo_market().best_plan_within(cylinder(1030), saw_with(50), buyers, quotas)
+  answer = plan_within(cylinder(1030), quotas, saw_with(50))
   expect pieces_of(answer.plan)
     == "log 0-419, saw_cut 419-420, log 420-930, saw_cut 930-931, waste 931-1030"
   expect answer.plan.logs.map(log => Int(log.sold_length_cm)) == [400, 500]
@@ -83,8 +64,7 @@ fn cuts_in(plan: Plan) -> Int { plan.pieces.count(piece => piece.kind == :saw_cu
 
 test "the demo's first trunk takes five cuts in place of nine" {
   (plan, exact) = (plan_for(first_trunk(), saw_with(10)), plan_for(first_trunk(), saw_with(0)))
-  expect plan.logs.map(log => (Int(log.from_cm), Int(log.to_cm)))
-    == [(0, 529), (530, 1049), (1050, 1569), (1570, 2089), (2090, 2290)]
+  expect ends_of(plan) == [(0, 529), (530, 1049), (1050, 1569), (1570, 2089), (2090, 2290)]
   expect pieces_of(plan).ends_with("waste 2291-2400")
   expect cuts_in(plan) == 5 and cuts_in(exact) == 9
   expect plan.value_cents == 29_135 and exact.value_cents == 29_135

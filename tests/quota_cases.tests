@@ -1,105 +1,90 @@
 // The forester's own cases for quotas, with the demo's three price lists.
 
-import ../bucking { QuotaPlan, Refusal, Saw }
+import ../bucking { QuotaPlan, Refusal }
 import ../src/quota { Quota }
 import ../src/samples { cone, defect, in_liters, in_logs, measured }
-import ../src/trunk { Trunk }
 import ./demo {
-  demo_market, fichte_a, fichte_b, fichte_c, first_trunk, gruber, huber, industrieholz, moser,
+  demo_mills, fichte_a, fichte_b, fichte_c, first_trunk, gruber, huber, industrieholz, moser,
   palette,
 }
-
-const saw = Saw { grid_cm: 1, kerf_cm: 1 }
-
-fn plain_trunk() -> Trunk { cone(1021, 300, 300) }
-
-fn plan_for(trunk: Trunk, quotas: [Quota], buyers: [Int] = [huber, gruber, moser]) -> QuotaPlan {
-  demo_market().best_plan_within(trunk, saw, buyers, quotas)
-}
-
-// Returns each log's grade, and where it begins and ends.
-fn logs_of(answer: QuotaPlan) -> List<(Int, Int, Int)> {
-  answer.plan.logs.map(log => (Int(log.grade), Int(log.from_cm), Int(log.to_cm)))
-}
-
-// Returns what the plan is worth, and what the trunk would fetch without quotas.
-fn values_of(answer: QuotaPlan) -> (Int, Int) {
-  (answer.plan.value_cents, answer.value_without_quotas_cents)
-}
+import ./plans { cylinder, logs_of, pieces_of, plan_for, plan_within, values_of }
 
 test "Gruber gets a shorter log when 800 liters are left of the contract" {
-  answer = plan_for(first_trunk(), [in_liters(800, gruber)])
-  expect logs_of(answer) == [
-    (fichte_a, 0, 320),
-    (fichte_b, 321, 831),
-    (fichte_b, 832, 1342),
-    (fichte_c, 1343, 1753),
-    (fichte_c, 1754, 2164),
-    (industrieholz, 2165, 2365),
+  answer = plan_within(first_trunk(), [in_liters(800, gruber)])
+  expect logs_of(answer.plan) == [
+    (gruber, fichte_a, 0, 320),
+    (huber, fichte_b, 321, 831),
+    (huber, fichte_b, 832, 1342),
+    (huber, fichte_c, 1343, 1753),
+    (huber, fichte_c, 1754, 2164),
+    (moser, industrieholz, 2165, 2365),
   ]
   expect answer.plan.logs[0].sold_length_cm == 300
   expect answer.used == [566] and values_of(answer) == (25_963, 29_621)
 }
 
 test "a quota may be reached exactly, and an empty list of them changes nothing" {
-  unlimited = demo_market().best_plan(plain_trunk(), saw, [huber, gruber, moser])
-  answer = plan_for(plain_trunk(), [in_liters(706, huber)])
-  expect answer.plan == unlimited and logs_of(answer) == [(fichte_b, 0, 510), (fichte_b, 511, 1021)]
+  unlimited = plan_for(cylinder(1021))
+  answer = plan_within(cylinder(1021), [in_liters(706, huber)])
+  expect answer.plan == unlimited
+  expect logs_of(answer.plan) == [(huber, fichte_b, 0, 510), (huber, fichte_b, 511, 1021)]
   expect answer.used == [706] and values_of(answer) == (7_624, 7_624)
-  expect plan_for(plain_trunk(), []) == QuotaPlan { ..answer, used: [] }
+  expect plan_within(cylinder(1021), []) == QuotaPlan { ..answer, used: [] }
 }
 
 test "with a liter less, a log is cut shorter" {
   (liters, end_cm, used, cents) = each((705, 921, 636, 6_755), (635, 821, 566, 5_886))
-  answer = plan_for(plain_trunk(), [in_liters(liters, huber)])
-  expect logs_of(answer) == [(fichte_b, 0, 410), (fichte_b, 411, end_cm)]
+  answer = plan_within(cylinder(1021), [in_liters(liters, huber)])
+  expect logs_of(answer.plan) == [(huber, fichte_b, 0, 410), (huber, fichte_b, 411, end_cm)]
   expect answer.used == [used] and values_of(answer) == (cents, 7_624)
 }
 
 test "a quota on a grade sells a log under another" {
-  answer = plan_for(plain_trunk(), [in_logs(1, huber, fichte_b)])
-  expect logs_of(answer) == [(fichte_b, 0, 510), (fichte_c, 511, 1021)]
+  answer = plan_within(cylinder(1021), [in_logs(1, huber, fichte_b)])
+  expect logs_of(answer.plan) == [(huber, fichte_b, 0, 510), (huber, fichte_c, 511, 1021)]
   expect answer.used == [1] and answer.plan.value_cents == 6_918
 }
 
 test "with none of a grade allowed, a knotty trunk goes to another mill" {
-  trunk = cone(1030, 300, 300, [defect(:knot, 0, 1030, 60)])
-  answer = plan_for(trunk, [in_logs(0, huber, fichte_c)])
-  expect logs_of(answer) == [(palette, 0, 245), (palette, 246, 611), (palette, 612, 977)]
+  trunk = cylinder(1030, [defect(:knot, 0, 1030, 60)])
+  answer = plan_within(trunk, [in_logs(0, huber, fichte_c)])
+  expect logs_of(answer.plan)
+    == [(moser, palette, 0, 245), (moser, palette, 246, 611), (moser, palette, 612, 977)]
   expect answer.used == [0] and values_of(answer) == (4_084, 6_212)
 }
 
 test "a quota on a length covers it in every grade" {
-  answer = plan_for(plain_trunk(), [in_logs(1, huber, none, 500)])
-  expect logs_of(answer) == [(fichte_b, 0, 410), (fichte_b, 411, 921)]
+  answer = plan_within(cylinder(1021), [in_logs(1, huber, none, 500)])
+  expect logs_of(answer.plan) == [(huber, fichte_b, 0, 410), (huber, fichte_b, 411, 921)]
   expect answer.used == [1] and answer.plan.value_cents == 6_755
 }
 
 test "a log counts against every quota that covers it" {
   quotas = [in_liters(640, huber), in_logs(0, huber, fichte_b, 500), in_logs(1, huber, fichte_b)]
-  answer = plan_for(plain_trunk(), quotas, [huber])
-  expect logs_of(answer) == [(fichte_b, 0, 410), (fichte_c, 411, 921)]
+  answer = plan_within(cylinder(1021), quotas, buyers: [huber])
+  expect logs_of(answer.plan) == [(huber, fichte_b, 0, 410), (huber, fichte_c, 411, 921)]
   expect answer.used == [636, 0, 1] and answer.plan.value_cents == 6_049
 }
 
 test "a log moves up the trunk until it's thin enough for the quota" {
-  answer = plan_for(cone(1000, 400, 300), [in_liters(350, huber)], [huber])
-  expect logs_of(answer) == [(fichte_b, 401, 811)]
+  answer = plan_within(cone(1000, 400, 300), [in_liters(350, huber)], buyers: [huber])
+  expect logs_of(answer.plan) == [(huber, fichte_b, 401, 811)]
   expect answer.used == [342] and values_of(answer) == (3_557, 9_344)
 }
 
 test "a quota doesn't make its mill a buyer" {
-  answer = plan_for(cone(1000, 400, 300), [in_liters(300, huber), in_logs(5, moser)], [huber])
-  expect answer.plan.pieces.map(piece => (piece.kind, Int(piece.to_cm))) == [(:waste, 1000)]
+  answer =
+    plan_within(cone(1000, 400, 300), [in_liters(300, huber), in_logs(5, moser)], buyers: [huber])
+  expect pieces_of(answer.plan) == "waste 0-1000"
   expect answer.used == [0, 0] and values_of(answer) == (0, 9_344)
 }
 
 fn as_second(quota: Quota, buyers: [Int]) -> QuotaPlan {
-  plan_for(plain_trunk(), [in_liters(700, huber), quota], buyers)
+  plan_within(cylinder(1021), [in_liters(700, huber), quota], buyers: buyers)
 }
 
 test "a bad quota is refused by its number, even if its mill isn't a buyer" {
-  buyers = [huber, gruber, moser][..each(0, 3)]
+  buyers = demo_mills[..each(0, 3)]
   expect as_second(in_logs(1, 3), buyers) fails Refusal.bad_quota(:unknown_mill(1))
   expect as_second(in_logs(1, huber, fichte_a), buyers) fails Refusal.bad_quota(:unknown_grade(1))
   expect as_second(in_logs(-1, gruber), buyers) fails Refusal.bad_quota(:negative_amount(1))
@@ -109,13 +94,13 @@ test "a bad quota is refused by its number, even if its mill isn't a buyer" {
 }
 
 test "a quota with no grade may name a length from any of its mill's" {
-  answer = as_second(in_logs(0, moser, none, 200), [huber, gruber, moser])
+  answer = as_second(in_logs(0, moser, none, 200), demo_mills)
   expect answer.plan.value_cents == 6_755
 }
 
 test "a long trunk keeps two tight quotas among two loose ones" {
   trunk = measured(3000, [(0, 650), (130, 580), (1000, 480), (2000, 330), (3000, 120)])
-  answer = plan_for(trunk, [
+  answer = plan_within(trunk, [
     in_liters(1_000, huber),
     in_logs(1, gruber),
     in_liters(20_000, moser),
@@ -123,7 +108,7 @@ test "a long trunk keeps two tight quotas among two loose ones" {
   ])
 
   expect answer.plan.logs.size == 8
-  expect logs_of(answer).filter(((grade, _, _)) => grade <= fichte_c)
-    == [(fichte_b, 1284, 1794), (fichte_b, 1795, 2305)]
+  expect logs_of(answer.plan).filter(((mill, _, _, _)) => mill == huber)
+    == [(huber, fichte_b, 1284, 1794), (huber, fichte_b, 1795, 2305)]
   expect answer.used == [999, 1, 1_534, 1_232] and values_of(answer) == (45_790, 66_846)
 }

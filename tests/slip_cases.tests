@@ -1,12 +1,10 @@
 // The forester's own cases for a diameter that was typed wrongly, with the demo's three lists.
 
-import ../bucking { Refusal, Saw, explain_refusal }
+import ../bucking { Refusal, explain_refusal }
 import ../src/samples { defect, in_liters, measured }
 import ../src/trunk { Trunk }
-import ./demo { demo_market, gruber, huber, moser }
-
-const saw = Saw { grid_cm: 1, kerf_cm: 1 }
-const buyers = [huber, gruber, moser]
+import ./demo { huber }
+import ./plans { plan_for, plan_within }
 
 fn trunk_with(middle_mm: Int, tip_mm: Int = 300) -> Trunk {
   measured(1000, [(0, 400), (500, middle_mm), (1000, tip_mm)])
@@ -14,11 +12,10 @@ fn trunk_with(middle_mm: Int, tip_mm: Int = 300) -> Trunk {
 
 // Returns the trunk's value in cents, or the message that it's refused with.
 fn answer_for(trunk: Trunk, has_quotas: Bool) -> Text {
-  market = demo_market()
   plan = (if has_quotas {
-    market.best_plan_within(trunk, saw, buyers, [in_liters(50_000, huber)]).plan
+    plan_within(trunk, [in_liters(50_000, huber)]).plan
   } else {
-    market.best_plan(trunk, saw, buyers)
+    plan_for(trunk)
   }) catch refusal {
     return explain_refusal(refusal)
   }
@@ -47,19 +44,11 @@ test "a diameter that's out of range is refused as that" {
 }
 
 test "any other mistake is reported before such a pair, even one in a quota" {
-  (market, slip) = (demo_market(), trunk_with(3500))
-  expect market.best_plan(trunk_with(3500, tip_mm: -1), saw, buyers) fails Refusal.bad_trunk(
-    :diameter_out_of_range(2)
-  )
-  expect market.best_plan(Trunk { ..slip, length_cm: 1001 }, saw, buyers) fails Refusal.bad_trunk(
-    :tip_not_measured
-  )
-  expect market.best_plan(
-    Trunk { ..slip, defects: [defect(:rot, 0, 5, 101)] },
-    saw,
-    buyers,
-  ) fails Refusal.bad_trunk(:defect_out_of_range(0))
-  expect market.best_plan_within(slip, saw, buyers, [in_liters(-1, huber)]) fails Refusal.bad_quota(
-    :negative_amount(0)
-  )
+  slip = trunk_with(3500)
+  expect plan_for(trunk_with(3500, tip_mm: -1)) fails Refusal.bad_trunk(:diameter_out_of_range(2))
+  expect plan_for(Trunk { ..slip, length_cm: 1001 }) fails Refusal.bad_trunk(:tip_not_measured)
+
+  rotten = Trunk { ..slip, defects: [defect(:rot, 0, 5, 101)] }
+  expect plan_for(rotten) fails Refusal.bad_trunk(:defect_out_of_range(0))
+  expect plan_within(slip, [in_liters(-1, huber)]) fails Refusal.bad_quota(:negative_amount(0))
 }
