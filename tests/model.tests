@@ -7,7 +7,7 @@ import ../bucking { Market, Plan, Saw }
 import ../src/grade { Log }
 import ../src/quota { Quota, QuotaUnit }
 import ../src/trunk { Defect, DefectKind, Diameter, Trunk }
-import ./mills { Grade, Mill, draw_mill }
+import ./helpers/mills { Grade, Mill, draw_mill }
 
 type Case { mills: List<Mill>, lists: List<Text>, buyers: List<Int>, trunk: Trunk, saw: Saw }
 

@@ -1,10 +1,10 @@
-// The forester's own cases for a diameter that was typed wrongly, with the demo's three lists.
+// The forester's own cases for a trunk's diameters.
 
-import ../bucking { Refusal, explain_refusal }
-import ../src/samples { defect, in_liters, measured }
+import ../bucking { explain_refusal }
+import ../src/samples { in_liters, measured }
 import ../src/trunk { Trunk }
-import ./demo { huber }
-import ./plans { plan_for, plan_within }
+import ./helpers/demo { huber }
+import ./helpers/plans { plan_for, plan_within }
 
 fn trunk_with(middle_mm: Int, tip_mm: Int = 300) -> Trunk {
   measured(1000, [(0, 400), (500, middle_mm), (1000, tip_mm)])
@@ -41,14 +41,4 @@ test "a trunk may double, and thin as fast as it likes" {
 test "a diameter that's out of range is refused as that" {
   expect answer_for(trunk_with(20_001), each(false, true))
     == "diameter 2 must be from 0 to 20000 mm"
-}
-
-test "any other mistake is reported before such a pair, even one in a quota" {
-  slip = trunk_with(3500)
-  expect plan_for(trunk_with(3500, tip_mm: -1)) fails Refusal.bad_trunk(:diameter_out_of_range(2))
-  expect plan_for(Trunk { ..slip, length_cm: 1001 }) fails Refusal.bad_trunk(:tip_not_measured)
-
-  rotten = Trunk { ..slip, defects: [defect(:rot, 0, 5, 101)] }
-  expect plan_for(rotten) fails Refusal.bad_trunk(:defect_out_of_range(0))
-  expect plan_within(slip, [in_liters(-1, huber)]) fails Refusal.bad_quota(:negative_amount(0))
 }

@@ -1,10 +1,9 @@
-// The forester's own cases for knots and line ends.
+// The forester's own cases for the stretch of wood that a defect spoils.
 
 import ../bucking { Refusal }
-import ../src/list_lines { BadPriceList }
 import ../src/samples { defect }
-import ./one_grade { plan_by, strict_list }
-import ./plans { cylinder, ends_of, pieces_of }
+import ./helpers/one_grade { plan_by, strict_list }
+import ./helpers/plans { cylinder, ends_of, pieces_of }
 
 test "a thick knot doesn't vanish in a saw cut" {
   plan = plan_by(strict_list, cylinder(821, [defect(:knot, 410, 411, 90)]))
@@ -43,19 +42,4 @@ test "rot counts as it's given" {
 test "a knot is checked as it was given" {
   knot = defect(:knot, 410, 410, 90)
   expect plan_by(strict_list, cylinder(821, [knot])) fails Refusal.bad_trunk(:defect_misplaced(0))
-}
-
-test "a row of prices after a comment that ends with a CR alone isn't lost" {
-  plan = plan_by("{strict_list}# long logs\rlength 500 cm 200\n", cylinder(510))
-  expect ends_of(plan) == [(0, 510)] and plan.logs[0].liters == 353
-  expect plan.value_cents == 7_060
-}
-
-test "a list means the same, and is refused at the same line, with each line end" {
-  list = strict_list.replace("\n", each("\n", "\r\n", "\r"))
-  expect plan_by(list, cylinder(510)).value_cents == 2_830
-  expect plan_by(list.replace("rot 0 %", "rot 0 mm"), cylinder(510)) fails BadPriceList {
-    line: 6,
-    mistake: :malformed(:rot),
-  }
 }

@@ -1,7 +1,7 @@
 // A market with one mill and one grade, for the cases whose answers can be worked out by hand.
 
-import ../bucking { Market, Plan }
-import ../src/trunk { Trunk }
+import ../../bucking { Market, Plan }
+import ../../src/trunk { Trunk }
 import ./plans { plan_for }
 
 // At 300 mm, its one log takes 410 cm of a trunk, and fetches 2830 cents.

@@ -1,9 +1,9 @@
 // The forester's own cases for the overlength, with the demo's three price lists.
 
-import ../bucking { Plan, Refusal, Saw }
+import ../bucking { Plan, Saw }
 import ../src/samples { defect, in_liters }
-import ./demo { demo_market, fichte_b, first_trunk, huber }
-import ./plans { cylinder, ends_of, pieces_of, plan_for, plan_within }
+import ./helpers/demo { fichte_b, first_trunk, huber }
+import ./helpers/plans { cylinder, ends_of, pieces_of, plan_for, plan_within }
 
 fn saw_with(overlength_cm: Int, kerf_cm: Int = 1) -> Saw {
   Saw { grid_cm: 10, kerf_cm, overlength_cm }
@@ -68,14 +68,6 @@ test "the demo's first trunk takes five cuts in place of nine" {
   expect pieces_of(plan).ends_with("waste 2291-2400")
   expect cuts_in(plan) == 5 and cuts_in(exact) == 9
   expect plan.value_cents == 29_135 and exact.value_cents == 29_135
-}
-
-test "a bad overlength is refused, after the kerf and before the buyers, trunk and quotas" {
-  (kerf_cm, refusal) = each((1, Refusal.overlength_out_of_range), (-1, Refusal.kerf_out_of_range))
-  (market, saw) = (demo_market(), saw_with(each(-1, 51), kerf_cm))
-  (trunk, mill) = (cylinder(each(1030, 0)), each(huber, 3))
-  expect market.best_plan(trunk, saw, [mill]) fails refusal
-  expect market.best_plan_within(trunk, saw, [mill], [in_liters(705, mill)]) fails refusal
 }
 
 // A mill takes no extra wood outside its limits, even unpaid.

@@ -1,9 +1,27 @@
-// The forester's own cases for a price list that was cut short, and made-up lists cut at each byte.
+// The forester's own cases for how a price list's lines end, and for a list that was cut short.
 
 import random
 import ../bucking { Market, explain_price_list }
-import ./demo { demo_market, huber_list }
-import ./mills { draw_mill }
+import ../src/list_lines { BadPriceList }
+import ./helpers/demo { demo_market, huber_list }
+import ./helpers/mills { draw_mill }
+import ./helpers/one_grade { plan_by, strict_list }
+import ./helpers/plans { cylinder, ends_of }
+
+test "a row of prices after a comment that ends with a CR alone isn't lost" {
+  plan = plan_by("{strict_list}# long logs\rlength 500 cm 200\n", cylinder(510))
+  expect ends_of(plan) == [(0, 510)] and plan.logs[0].liters == 353
+  expect plan.value_cents == 7_060
+}
+
+test "a list means the same, and is refused at the same line, with each line end" {
+  list = strict_list.replace("\n", each("\n", "\r\n", "\r"))
+  expect plan_by(list, cylinder(510)).value_cents == 2_830
+  expect plan_by(list.replace("rot 0 %", "rot 0 mm"), cylinder(510)) fails BadPriceList {
+    line: 6,
+    mistake: :malformed(:rot),
+  }
+}
 
 // Returns the message that a list is refused with, and checks that this adds nothing.
 fn refusal_of(list: [u8]) -> Text? {

@@ -1,12 +1,12 @@
 // The demo's three price lists and its first trunk, which the forester's cases use.
 
-import ../bucking { Market }
-import ../src/samples { defect, measured }
-import ../src/trunk { Trunk }
+import ../../bucking { Market }
+import ../../src/samples { defect, measured }
+import ../../src/trunk { Trunk }
 
-pub const huber_list: [u8] = embed "../demo/price_lists/huber.txt"
-const gruber_list: [u8] = embed "../demo/price_lists/gruber.txt"
-const moser_list: [u8] = embed "../demo/price_lists/moser.txt"
+pub const huber_list: [u8] = embed "../../demo/price_lists/huber.txt"
+const gruber_list: [u8] = embed "../../demo/price_lists/gruber.txt"
+const moser_list: [u8] = embed "../../demo/price_lists/moser.txt"
 
 pub const huber = 0
 pub const gruber = 1

@@ -4,8 +4,10 @@
 import ../bucking { Market, QuotaPlan, Refusal }
 import ../src/quota { Quota }
 import ../src/samples { in_liters, in_logs }
-import ./demo { demo_market, demo_mills, fichte_b, gruber, huber, huber_list, moser, palette }
-import ./plans { cylinder, logs_of, plan_within, values_of }
+import ./helpers/demo {
+  demo_market, demo_mills, fichte_b, gruber, huber, huber_list, moser, palette,
+}
+import ./helpers/plans { cylinder, logs_of, plan_within, values_of }
 
 const new_huber = 3
 const new_fichte_b = 5

@@ -1,10 +1,10 @@
 // Plans a trunk and describes the plan, in the same way for all of the forester's cases. Unless a
 // case says otherwise, the demo's three mills are buying, and the grid and the kerf are 1 cm.
 
-import ../bucking { Market, Plan, QuotaPlan, Saw }
-import ../src/quota { Quota }
-import ../src/samples { cone }
-import ../src/trunk { Defect, Trunk }
+import ../../bucking { Market, Plan, QuotaPlan, Saw }
+import ../../src/quota { Quota }
+import ../../src/samples { cone }
+import ../../src/trunk { Defect, Trunk }
 import ./demo { demo_market, demo_mills }
 
 pub const fine_saw = Saw { grid_cm: 1, kerf_cm: 1 }
@@ -14,7 +14,7 @@ pub fn cylinder(length_cm: Int, defects: [Defect] = []) -> Trunk {
   cone(length_cm, 300, 300, defects)
 }
 
-// With no quotas to keep, both calls have to give the same plan.
+// Returns `best_plan`'s answer. With no quotas to keep, both calls have to give the same plan.
 pub fn plan_for(
   trunk: Trunk,
   saw: Saw = fine_saw,

@@ -3,11 +3,11 @@
 import ../bucking { QuotaPlan, Refusal }
 import ../src/quota { Quota }
 import ../src/samples { cone, defect, in_liters, in_logs, measured }
-import ./demo {
+import ./helpers/demo {
   demo_mills, fichte_a, fichte_b, fichte_c, first_trunk, gruber, huber, industrieholz, moser,
   palette,
 }
-import ./plans { cylinder, logs_of, pieces_of, plan_for, plan_within, values_of }
+import ./helpers/plans { cylinder, logs_of, pieces_of, plan_for, plan_within, values_of }
 
 test "Gruber gets a shorter log when 800 liters are left of the contract" {
   answer = plan_within(first_trunk(), [in_liters(800, gruber)])
