@@ -1,9 +1,9 @@
-// The forester's own cases for the stretch of wood that a defect spoils.
+// The forester's own cases for knots, rot and bend.
 
 import ../bucking { Refusal }
 import ../src/samples { defect }
 import ./helpers/one_grade { plan_by, strict_list }
-import ./helpers/plans { cylinder, ends_of, pieces_of }
+import ./helpers/plans { cylinder, ends_of, pieces_of, plan_for }
 
 test "a thick knot doesn't vanish in a saw cut" {
   plan = plan_by(strict_list, cylinder(821, [defect(:knot, 410, 411, 90)]))
@@ -42,4 +42,10 @@ test "rot counts as it's given" {
 test "a knot is checked as it was given" {
   knot = defect(:knot, 410, 410, 90)
   expect plan_by(strict_list, cylinder(821, [knot])) fails Refusal.bad_trunk(:defect_misplaced(0))
+}
+
+test "two bends in the same wood don't add up" {
+  bend = defect(:bend, 0, 1030, 6)
+  expect plan_for(cylinder(1030, [bend, bend])).value_cents == 7_624
+  expect plan_for(cylinder(1030, [defect(:bend, 0, 1030, 12)])).value_cents == 6_212
 }

@@ -4,7 +4,8 @@ import ../bucking { explain_refusal }
 import ../src/samples { in_liters, measured }
 import ../src/trunk { Trunk }
 import ./helpers/demo { huber }
-import ./helpers/plans { plan_for, plan_within }
+import ./helpers/one_grade { open_list, plan_by }
+import ./helpers/plans { ends_of, plan_for, plan_within }
 
 fn trunk_with(middle_mm: Int, tip_mm: Int = 300) -> Trunk {
   measured(1000, [(0, 400), (500, middle_mm), (1000, tip_mm)])
@@ -41,4 +42,11 @@ test "a trunk may double, and thin as fast as it likes" {
 test "a diameter that's out of range is refused as that" {
   expect answer_for(trunk_with(20_001), each(false, true))
     == "diameter 2 must be from 0 to 20000 mm"
+}
+
+test "the middle of an odd length is taken half a centimeter nearer the butt" {
+  trunk = measured(401, [(0, 299), (200, 299), (201, 310), (401, 310)])
+  plan = plan_by(open_list("length 401 cm 100"), trunk)
+  expect ends_of(plan) == [(0, 401)] and plan.logs[0].middle_cm == 29
+  expect plan.logs[0].liters == 265 and plan.value_cents == 2_650
 }

@@ -5,13 +5,19 @@ import ../bucking { Market, explain_price_list }
 import ../src/list_lines { BadPriceList }
 import ./helpers/demo { demo_market, huber_list }
 import ./helpers/mills { draw_mill }
-import ./helpers/one_grade { plan_by, strict_list }
+import ./helpers/one_grade { open_list, plan_by, strict_list }
 import ./helpers/plans { cylinder, ends_of }
 
 test "a row of prices after a comment that ends with a CR alone isn't lost" {
   plan = plan_by("{strict_list}# long logs\rlength 500 cm 200\n", cylinder(510))
   expect ends_of(plan) == [(0, 510)] and plan.logs[0].liters == 353
   expect plan.value_cents == 7_060
+}
+
+test "a form feed or a Unicode line separator doesn't end a comment" {
+  (separator, cents) = each(("\u{c}", 2_830), ("\u{2028}", 2_830), ("\n", 7_060))
+  list = "{open_list("length 400 cm 100")}# long logs{separator}length 500 cm 200\n"
+  expect plan_by(list, cylinder(500)).value_cents == cents
 }
 
 test "a list means the same, and is refused at the same line, with each line end" {

@@ -1,4 +1,4 @@
-// The forester's own cases for quotas, with the demo's three price lists.
+// The forester's own cases for quotas.
 
 import ../bucking { QuotaPlan, Refusal }
 import ../src/quota { Quota }
@@ -7,7 +7,8 @@ import ./helpers/demo {
   demo_mills, fichte_a, fichte_b, fichte_c, first_trunk, gruber, huber, industrieholz, moser,
   palette,
 }
-import ./helpers/plans { cylinder, logs_of, pieces_of, plan_for, plan_within, values_of }
+import ./helpers/one_grade { market_of, open_list }
+import ./helpers/plans { cylinder, ends_of, logs_of, pieces_of, plan_for, plan_within, values_of }
 
 test "Gruber gets a shorter log when 800 liters are left of the contract" {
   answer = plan_within(first_trunk(), [in_liters(800, gruber)])
@@ -111,4 +112,14 @@ test "a long trunk keeps two tight quotas among two loose ones" {
   expect logs_of(answer.plan).filter(((mill, _, _, _)) => mill == huber)
     == [(huber, fichte_b, 1284, 1794), (huber, fichte_b, 1795, 2305)]
   expect answer.used == [999, 1, 1_534, 1_232] and values_of(answer) == (45_790, 66_846)
+}
+
+test "a log of 0 liters gets past a quota of 0 liters, but counts as a log" {
+  (trunk, market) = (cone(201, 20, 20), market_of(open_list("length 100 cm 100")))
+  by_liters = plan_within(trunk, [in_liters(0, 0)], buyers: [0], market: market)
+  expect ends_of(by_liters.plan) == [(0, 100), (101, 201)]
+  expect by_liters.used == [0] and by_liters.plan.value_cents == 0
+
+  by_logs = plan_within(trunk, [in_logs(1, 0)], buyers: [0], market: market)
+  expect ends_of(by_logs.plan) == [(0, 100)] and by_logs.used == [1]
 }

@@ -19,7 +19,24 @@ pub const strict_list = """
 
   """
 
-fn market_of(list: Str) -> Market {
+// Returns a list whose grade has no limits, no allowance, and this one row for any thickness.
+pub fn open_list(row: Str) -> Text {
+  """
+    mill Moser
+    grade D
+    thinnest 0 cm
+    thickest any
+    knots any
+    rot any
+    bend any
+    allowance 0 cm
+    middle 0+
+    {row}
+
+    """
+}
+
+pub fn market_of(list: Str) -> Market {
   var market = Market.new()
   _ = market.add_price_list(list)
   market
