@@ -11,7 +11,12 @@
 
 #define NO_LIMITS "thinnest 0 cm\nthickest any\nknots any\nrot any\nbend any\nallowance 0 cm\n"
 
-static const char huber[] = "mill Huber\ngrade B\n" NO_LIMITS "middle 0+\nlength 400 cm 100\n";
+// A sound trunk that's as thick at the tip as at the butt. It's a macro so that its diameters last
+// as long as the block that it's used in.
+#define CYLINDER(cm, mm) \
+  ((bucking_Trunk){.length_cm = (cm), .diameters = {(bucking_Diameter[]){{0, (mm)}, {(cm), (mm)}}, 2, 0}})
+
+static const char usual_list[] = "mill Huber\ngrade B\n" NO_LIMITS "middle 0+\nlength 400 cm 100\n";
 static const bucking_Saw saw = {.grid_cm = 1, .kerf_cm = 1};
 static const int64_t first_mill[] = {0};
 static const bucking_IntSlice buyers = {first_mill, 1};
@@ -34,8 +39,7 @@ static bool says(bucking_Text text, const char *expected) {
 }
 
 static bucking_PlanOrRefusal plan_cylinder(const bucking_Market *market, int64_t cm, int64_t mm) {
-  bucking_Diameter ends[] = {{0, mm}, {cm, mm}};
-  bucking_Trunk trunk = {.length_cm = cm, .diameters = {ends, 2, 0}, .defects = {NULL, 0, 0}};
+  bucking_Trunk trunk = CYLINDER(cm, mm);
   return bucking_Market_best_plan(market, &trunk, &saw, buyers);
 }
 
@@ -53,7 +57,7 @@ static int64_t value_of(bucking_PlanOrRefusal plan, int64_t length_cm) {
 }
 
 static void mistakes_come_back_as_failures(void) {
-  bucking_Market market = market_of(huber);
+  bucking_Market market = market_of(usual_list);
 
   bucking_IntOrBadPriceList latin1 = add(&market, "\nmill S\xe4ge");
   EXPECT(latin1.kind == bucking_IntOrBadPriceList_failed && latin1.failed.line == 2);
@@ -76,10 +80,10 @@ static void mistakes_come_back_as_failures(void) {
 }
 
 static void a_defect_of_no_known_kind_is_refused(void) {
-  bucking_Market market = market_of(huber);
-  bucking_Diameter ends[] = {{0, 300}, {900, 300}};
+  bucking_Market market = market_of(usual_list);
   bucking_Defect defects[] = {{bucking_DefectKind_bend, 0, 50, 5}, {0, 100, 105, 5}};
-  bucking_Trunk trunk = {.length_cm = 900, .diameters = {ends, 2, 0}, .defects = {defects, 2, 0}};
+  bucking_Trunk trunk = CYLINDER(900, 300);
+  trunk.defects = (bucking_DefectList){defects, 2, 0};
 
   // The last would be rot if it were cut down to a byte.
   static const int kinds[] = {3, -1, 257};
@@ -95,7 +99,7 @@ static void a_defect_of_no_known_kind_is_refused(void) {
 // The proofs begin after the C interface, which ends the process if a value doesn't fit its type in
 // Stet. So whatever is in the caller's records, it has to get past that and be answered.
 static void any_byte_of_the_input_gives_a_plan_or_a_refusal(void) {
-  bucking_Market market = market_of(huber);
+  bucking_Market market = market_of(usual_list);
   struct {
     int64_t length_cm, buyer;
     bucking_Diameter ends[2];
@@ -123,8 +127,7 @@ static void any_byte_of_the_input_gives_a_plan_or_a_refusal(void) {
 
 static bucking_QuotaPlanOrRefusal plan_within(
   const bucking_Market *market, int64_t cm, int64_t mm, const bucking_Quota *quotas, size_t count) {
-  bucking_Diameter ends[] = {{0, mm}, {cm, mm}};
-  bucking_Trunk trunk = {.length_cm = cm, .diameters = {ends, 2, 0}, .defects = {NULL, 0, 0}};
+  bucking_Trunk trunk = CYLINDER(cm, mm);
   return bucking_Market_best_plan_within(
     market, &trunk, &saw, buyers, (bucking_QuotaSlice){quotas, count});
 }
@@ -138,7 +141,7 @@ static int64_t use_of(bucking_QuotaPlanOrRefusal answer) {
 }
 
 static void a_quota_is_kept_or_refused(void) {
-  bucking_Market market = market_of(huber);
+  bucking_Market market = market_of(usual_list);
   bucking_Quota quotas[] = {
     {.mill = 0, .unit = bucking_QuotaUnit_liters, .amount = 565},
     {.mill = 0, .unit = bucking_QuotaUnit_logs, .amount = INT64_MAX},
@@ -162,7 +165,7 @@ static void a_quota_is_kept_or_refused(void) {
 }
 
 static void any_byte_of_a_quotas_numbers_gives_a_plan_or_a_refusal(void) {
-  bucking_Market market = market_of(huber);
+  bucking_Market market = market_of(usual_list);
   int64_t numbers[] = {0, 0, 400, bucking_QuotaUnit_liters, 300};
   for (uint8_t *byte = (uint8_t *)numbers; byte < (uint8_t *)(&numbers + 1); byte++) {
     uint8_t original = *byte;
@@ -184,7 +187,7 @@ static void any_byte_of_a_quotas_numbers_gives_a_plan_or_a_refusal(void) {
 
 // The sanitizer would report any of the search's memory that a refusal left behind.
 static void the_largest_trunk_is_planned_by_logs_but_not_by_liters(void) {
-  bucking_Market market = market_of(huber);
+  bucking_Market market = market_of(usual_list);
   bucking_Quota quota = {.mill = 0, .unit = bucking_QuotaUnit_logs, .amount = 20};
   EXPECT(use_of(plan_within(&market, 20000, 20000, &quota, 1)) == 20);
 
@@ -197,8 +200,7 @@ static void the_largest_trunk_is_planned_by_logs_but_not_by_liters(void) {
 
 // Returns where the last log ends, or -1 if the overlength is refused.
 static int64_t last_end(const bucking_Market *market, int64_t cm, bucking_Saw with) {
-  bucking_Diameter ends[] = {{0, 300}, {cm, 300}};
-  bucking_Trunk trunk = {.length_cm = cm, .diameters = {ends, 2, 0}, .defects = {NULL, 0, 0}};
+  bucking_Trunk trunk = CYLINDER(cm, 300);
   bucking_PlanOrRefusal plan = bucking_Market_best_plan(market, &trunk, &with, buyers);
   if (plan.kind == bucking_PlanOrRefusal_failed) {
     EXPECT(plan.failed.kind == bucking_Refusal_overlength_out_of_range);
@@ -211,7 +213,7 @@ static int64_t last_end(const bucking_Market *market, int64_t cm, bucking_Saw wi
 }
 
 static void an_overlength_is_left_on_only_if_its_set(void) {
-  bucking_Market market = market_of(huber);
+  bucking_Market market = market_of(usual_list);
   EXPECT(last_end(&market, 401, saw) == 400);
 
   bucking_Saw longer = {.grid_cm = 1, .kerf_cm = 1, .overlength_cm = 50};
@@ -224,8 +226,7 @@ static void an_overlength_is_left_on_only_if_its_set(void) {
 // This has the most wood that could be left on: 50 cm of every 51 in the largest trunk.
 static void every_log_of_the_largest_trunk_runs_on(void) {
   bucking_Market market = market_of("mill Discs\ngrade A\n" NO_LIMITS "middle 0+\nlength 1 cm 100\n");
-  bucking_Diameter ends[] = {{0, 20000}, {20000, 20000}};
-  bucking_Trunk trunk = {.length_cm = 20000, .diameters = {ends, 2, 0}, .defects = {NULL, 0, 0}};
+  bucking_Trunk trunk = CYLINDER(20000, 20000);
   bucking_Saw coarse = {.grid_cm = 51, .kerf_cm = 0, .overlength_cm = 50};
   bucking_PlanOrRefusal plan = bucking_Market_best_plan(&market, &trunk, &coarse, buyers);
   EXPECT(plan.kind == bucking_PlanOrRefusal_ok);
@@ -241,7 +242,7 @@ static const bucking_Allocator allocator = {allocate, allocate_zeros, realloc, f
 
 // This follows README.md: with NULL for the heap, the market survives, and a plan is freed as usual.
 static void planning_carries_on_after_memory_runs_out(void) {
-  bucking_Market market = market_of(huber);
+  bucking_Market market = market_of(usual_list);
   bucking_PlanOrRefusal plan;
 
   is_out_of_memory = true;
@@ -262,7 +263,7 @@ static void *plan_many(void *market) {
 }
 
 static void threads_share_a_market(void) {
-  bucking_Market market = market_of(huber);
+  bucking_Market market = market_of(usual_list);
   pthread_t threads[4];
   for (int i = 0; i < 4; i++) EXPECT(pthread_create(&threads[i], NULL, plan_many, &market) == 0);
   for (int i = 0; i < 4; i++) EXPECT(pthread_join(threads[i], NULL) == 0);
