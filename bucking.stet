@@ -16,7 +16,7 @@ import ./src/rules {
   add_up, are_acceptable, are_apart, are_needed, are_sawn, are_unambiguous, is_possible, keeps,
   save_cuts, show_logs, trimmed, use_of, wins_tie, worth,
 }
-import ./src/search { Search, Spacing, best_logs }
+import ./src/search { Search, Spacing }
 import ./src/trunk { BadTrunk, Trunk }
 import ./src/units { max_length_cm, max_plan_cents }
 
@@ -201,8 +201,7 @@ export fn Market.best_plan(self, trunk: Trunk, saw: Saw, buyers: [Int]) -> Plan 
   }
 
   profile = @check_input(trunk, saw, buyers, [])
-  spacing = Spacing { grid_cm: saw.grid_cm, kerf_cm: saw.kerf_cm }
-  @plan_for(best_logs(@grades, buyers, profile, spacing), profile, saw)
+  @plan_for(@search(profile, saw, buyers).best_logs(), profile, saw)
 }
 
 // Returns the most valuable way to cut a trunk for `buyers` that keeps every quota.
@@ -302,9 +301,8 @@ export fn Market.best_plan_within(
   }
 
   profile = @check_input(trunk, saw, buyers, quotas)
-  spacing = Spacing { grid_cm: saw.grid_cm, kerf_cm: saw.kerf_cm }
-  unlimited = best_logs(@grades, buyers, profile, spacing)
-  search = Search { grades: @grades, buyers, profile, spacing }
+  search = @search(profile, saw, buyers)
+  unlimited = search.best_logs()
   logs = best_logs_within(search, quotas, @names(), unlimited, max_search_steps) catch _ {
     fail :search_too_large
   }
@@ -347,6 +345,13 @@ fn Market.check_input(self, trunk: Trunk, saw: Saw, buyers: [Int], quotas: [Quot
   // This comes last, so that it never hides another mistake, even one in a quota.
   trunk.check_for_jumps() catch bad { fail :bad_trunk(bad) }
   profile
+}
+
+fn Market.search(self, profile: Profile, saw: Saw, buyers: [Int]) -> Search {
+  proved require 1 <= saw.grid_cm <= max_length_cm and 0 <= saw.kerf_cm <= max_length_cm
+
+  spacing = Spacing { grid_cm: saw.grid_cm, kerf_cm: saw.kerf_cm }
+  Search { grades: @grades, buyers, profile, spacing }
 }
 
 // Gives the chosen logs their real ends, and lays out the cuts and the waste around them.

@@ -6,9 +6,7 @@ import ./budget { Budget, TooLarge, steps_to_keep_number }
 import ./grade { Log }
 import ./moves { Amounts, Move, are_moves, best_of, choice, less, most_from }
 import ./quota { Names, Quota }
-import ./rules {
-  are_apart, are_unambiguous, counts_for, is_possible, keeps, use_of, wins_tie, worth,
-}
+import ./rules { are_apart, are_unambiguous, counts_for, keeps, use_of, wins_tie, worth }
 import ./search { Search }
 import ./table { Table }
 import ./units { Amount, LengthCm, max_length_cm }
@@ -19,17 +17,10 @@ type Round { search: Search, names: Names, logs_at: [List<Log>], first: Quota, o
 // Besides what it uses of the other quotas, a move takes about this many numbers.
 const numbers_in_move = 8
 
-pub spec fn is_plan(logs: [Log], search: Search) -> Bool {
-  is_possible(
-    logs, search.grades, search.buyers, search.profile.trunk, search.spacing.grid_cm,
-    search.spacing.kerf_cm,
-  )
-}
-
 // The logs keep the quotas, and no others that do are worth more or would win a tie.
 pub spec fn is_best(logs: [Log], search: Search, quotas: [Quota], names: Names) -> Bool {
-  is_plan(logs, search) and keeps(logs, quotas, names) and every rival: List<Log> {
-    if is_plan(rival, search) and keeps(rival, quotas, names) {
+  search.is_plan(logs) and keeps(logs, quotas, names) and every rival: List<Log> {
+    if search.is_plan(rival) and keeps(rival, quotas, names) {
       worth(rival) <= worth(logs)
         and if worth(rival) == worth(logs) {
           wins_tie(logs, rival, search.grades, search.profile.trunk)

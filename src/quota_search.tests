@@ -1,7 +1,7 @@
 import ./grade { Grade }
 import ./profile { Profile }
 import ./samples { cone, flat_grade, in_liters, in_logs }
-import ./search { Spacing, best_logs }
+import ./search { Spacing }
 import ./trunk { Trunk }
 
 const mills: List<Text> = ["Huber", "Moser"]
@@ -24,8 +24,7 @@ fn cut(
 ) -> List<(Int, Int, Int)> {
   (profile, spacing) = (Profile.of(trunk), Spacing { grid_cm: 1, kerf_cm: 1 })
   search = Search { grades, buyers: [0, 1], profile, spacing }
-  unlimited = best_logs(grades, [0, 1], profile, spacing)
-  logs = best_logs_within(search, quotas, Names { mills, grades }, unlimited, max_steps)
+  logs = best_logs_within(search, quotas, Names { mills, grades }, search.best_logs(), max_steps)
   logs.map(log => (Int(log.from_cm), Int(log.to_cm), Int(log.grade)))
 }
 

@@ -23,30 +23,34 @@ type Best { value_cents: Int, first: Log? }
 
 // Returns the logs in order from the butt. Of plans that are worth the same, it takes the one whose
 // first log is nearest the butt, and then the grade and the row that come first.
-pub fn best_logs(grades: [Grade], buyers: [Int], profile: Profile, spacing: Spacing) -> List<Log> {
-  claim is_possible(result, grades, buyers, profile.trunk, spacing.grid_cm, spacing.kerf_cm)
-  claim worth(result) <= profile.length_cm * max_log_cents
+pub fn Search.best_logs(self) -> List<Log> {
+  claim @is_plan(result) and worth(result) <= @profile.length_cm * max_log_cents
   claim every rival: List<Log> {
-    if is_possible(rival, grades, buyers, profile.trunk, spacing.grid_cm, spacing.kerf_cm) {
+    if @is_plan(rival) {
       worth(rival) <= worth(result)
-        and if worth(rival) == worth(result) { wins_tie(result, rival, grades, profile.trunk) }
+        and if worth(rival) == worth(result) { wins_tie(result, rival, @grades, @profile.trunk) }
     }
   }
 
-  search = Search { grades, buyers, profile, spacing }
-  best = search.best_by_position()
-  logs = search.follow(best)
+  best = @best_by_position()
+  logs = @follow(best)
   prove every rival: List<Log> {
-    if is_possible(rival, grades, buyers, profile.trunk, spacing.grid_cm, spacing.kerf_cm) {
+    if @is_plan(rival) {
       worth(rival) <= best[0].value_cents
-        and if worth(rival) == best[0].value_cents { wins_tie(logs, rival, grades, profile.trunk) }
+        and if worth(rival) == best[0].value_cents {
+          wins_tie(logs, rival, @grades, @profile.trunk)
+        }
     }
   } by {
-    no_rival_is_better(search, best, rival, 0)
-    no_rival_is_ahead(search, best, logs, rival, 0)
+    no_rival_is_better(self, best, rival, 0)
+    no_rival_is_ahead(self, best, logs, rival, 0)
   }
 
   logs
+}
+
+pub spec fn Search.is_plan(self, logs: [Log]) -> Bool {
+  is_possible(logs, @grades, @buyers, @profile.trunk, @spacing.grid_cm, @spacing.kerf_cm)
 }
 
 pub spec fn Search.allows(self, log: Log) -> Bool {

@@ -10,7 +10,8 @@ fn cut(
   spacing: Spacing = fine,
   buyers: [Int] = [0, 1],
 ) -> List<(Int, Int, Int)> {
-  logs = best_logs(grades, buyers, Profile.of(trunk), spacing)
+  profile = Profile.of(trunk)
+  logs = Search { grades, buyers, profile, spacing }.best_logs()
   logs.map(log => (Int(log.from_cm), Int(log.to_cm), Int(log.mill)))
 }
 

@@ -58,7 +58,7 @@ spec fn Round.chosen(
 
 // The logs could be cut from `at_cm` up, with this much left of the quotas.
 spec fn Round.is_open(self, logs: [Log], at_cm: Int, first: Int, others: [Amount]) -> Bool {
-  is_plan(logs, @search)
+  @search.is_plan(logs)
     and if logs.size > 0 { at_cm <= logs[0].from_cm }
     and use_of(logs, @first, @names) <= first
     and others.size == @others.size
@@ -67,7 +67,7 @@ spec fn Round.is_open(self, logs: [Log], at_cm: Int, first: Int, others: [Amount
 
 // Every log is at least 1 cm long.
 proof fn logs_are_few(search: Search, logs: [Log]) {
-  require is_plan(logs, search)
+  require search.is_plan(logs)
   claim logs.size <= max_length_cm
 
   prove every i in 0..logs.size { i < logs[i].to_cm }
@@ -143,7 +143,7 @@ proof fn chosen_is_open(
     if round.logs_at[at_cm].get(i) is some(log) {
       prove logs == [log] + rest
       prove round.search.allows(log) and log.from_cm == at_cm and round.is_cutting(move, log)
-      prove is_plan(logs, round.search)
+      prove round.search.is_plan(logs)
     }
   }
 }
@@ -221,7 +221,7 @@ proof fn chosen_is_best(round: Round, moves_at: [List<Move>], amounts: Amounts) 
 
   chosen_is_open(round, moves_at, 0, amounts.first, amounts.others)
   prove every rival: List<Log> {
-    if is_plan(rival, round.search) and keeps(rival, [round.first] + round.others, round.names) {
+    if round.search.is_plan(rival) and keeps(rival, [round.first] + round.others, round.names) {
       worth(rival) <= worth(logs)
         and if worth(rival) == worth(logs) {
           wins_tie(logs, rival, round.search.grades, round.search.profile.trunk)
