@@ -3,6 +3,7 @@
 // A panic would end the planning program.
 must not panic
 
+import ./src/catalog { Catalog }
 import ./src/grade { Grade, Log }
 import ./src/layout { Piece, pieces_around }
 import ./src/list_lines { BadPriceList, read_lines }
@@ -10,7 +11,7 @@ import ./src/list_rules { has_mistake, is_cut_short, is_mill_of, is_valid }
 import ./src/overlength { run_on }
 import ./src/price_list
 import ./src/profile { Profile }
-import ./src/quota { BadQuota, Names, Quota, check_quotas }
+import ./src/quota { BadQuota, Quota, check_quotas }
 import ./src/quota_search { best_logs_within }
 import ./src/rules {
   add_up, are_acceptable, are_apart, are_needed, are_sawn, are_unambiguous, is_possible, keeps,
@@ -215,10 +216,10 @@ export fn Market.best_plan_within(
   claim terminates
 
   // What `best_plan` refuses is refused for the same reason, but a bad quota comes before a jump.
-  spec are_valid = every quota in quotas { quota.is_valid(@mill_names.size, @grades) }
+  spec are_valid = every quota in quotas { quota.is_valid(@catalog()) }
   claim if @best_plan(trunk, saw, buyers) fails refusal {
     if is_jump(refusal) and not are_valid {
-      fails :bad_quota(bad) and bad.is_in(quotas, @mill_names.size, @grades)
+      fails :bad_quota(bad) and bad.is_in(quotas, @catalog())
     } else {
       fails refusal
     }
@@ -230,8 +231,8 @@ export fn Market.best_plan_within(
   claim if @best_plan(trunk, saw, buyers) returns unlimited {
     if fails refusal {
       match refusal {
-        :bad_quota(bad) => not are_valid and bad.is_in(quotas, @mill_names.size, @grades)
-        :search_too_large => are_valid and not keeps(unlimited.logs, quotas, @names())
+        :bad_quota(bad) => not are_valid and bad.is_in(quotas, @catalog())
+        :search_too_large => are_valid and not keeps(unlimited.logs, quotas, @catalog())
         else => false
       }
     }
@@ -240,7 +241,8 @@ export fn Market.best_plan_within(
   // No plan goes over a quota, and the use that it reports is exact.
   claim if succeeds {
     result.used.size == quotas.size and every i, quota in quotas {
-      result.used[i] == use_of(result.plan.logs, quota, @names()) and result.used[i] <= quota.amount
+      result.used[i] == use_of(result.plan.logs, quota, @catalog())
+        and result.used[i] <= quota.amount
     }
   }
 
@@ -284,7 +286,7 @@ export fn Market.best_plan_within(
   claim if succeeds {
     every rival: List<Log> {
       if is_possible(rival, @grades, buyers, trunk, saw.grid_cm, saw.kerf_cm)
-          and keeps(rival, quotas, @names()) {
+          and keeps(rival, quotas, @catalog()) {
         worth(rival) <= result.plan.value_cents
           and if worth(rival) == result.plan.value_cents {
             wins_tie(trimmed(result.plan.logs, @grades), rival, @grades, trunk)
@@ -303,18 +305,18 @@ export fn Market.best_plan_within(
   profile = @check_input(trunk, saw, buyers, quotas)
   search = @search(profile, saw, buyers)
   unlimited = search.best_logs()
-  logs = best_logs_within(search, quotas, @names(), unlimited, max_search_steps) catch _ {
+  logs = best_logs_within(search, quotas, unlimited, max_search_steps) catch _ {
     fail :search_too_large
   }
 
   QuotaPlan {
-    used: quotas.map(quota => quota.used_by(logs, @names())),
+    used: quotas.map(quota => quota.used_by(logs, @catalog())),
     plan: @plan_for(logs, profile, saw),
     value_without_quotas_cents: total_cents(unlimited),
   }
 }
 
-fn Market.names(self) -> Names { Names { mills: @mill_names, grades: @grades } }
+fn Market.catalog(self) -> Catalog { Catalog { mill_names: @mill_names, grades: @grades } }
 
 // The liters of all the logs whose invoices have this mill's name on them.
 spec fn Market.liters_invoiced(self, logs: [Log], mill: Int) -> Int {
@@ -340,7 +342,7 @@ fn Market.check_input(self, trunk: Trunk, saw: Saw, buyers: [Int], quotas: [Quot
   }
 
   profile = Profile.of(trunk) catch bad { fail :bad_trunk(bad) }
-  check_quotas(quotas, @mill_names.size, @grades) catch bad { fail :bad_quota(bad) }
+  check_quotas(quotas, @catalog()) catch bad { fail :bad_quota(bad) }
 
   // This comes last, so that it never hides another mistake, even one in a quota.
   trunk.check_for_jumps() catch bad { fail :bad_trunk(bad) }
@@ -351,7 +353,7 @@ fn Market.search(self, profile: Profile, saw: Saw, buyers: [Int]) -> Search {
   proved require 1 <= saw.grid_cm <= max_length_cm and 0 <= saw.kerf_cm <= max_length_cm
 
   spacing = Spacing { grid_cm: saw.grid_cm, kerf_cm: saw.kerf_cm }
-  Search { grades: @grades, buyers, profile, spacing }
+  Search { catalog: @catalog(), buyers, profile, spacing }
 }
 
 // Gives the chosen logs their real ends, and lays out the cuts and the waste around them.
@@ -366,7 +368,7 @@ fn Market.plan_for(self, chosen: [Log], profile: Profile, saw: Saw) -> Plan {
   claim trimmed(result.logs, @grades) == chosen
   claim result.value_cents == worth(chosen) == worth(result.logs)
   claim every quota: Quota {
-    use_of(result.logs, quota, @names()) == use_of(chosen, quota, @names())
+    use_of(result.logs, quota, @catalog()) == use_of(chosen, quota, @catalog())
   }
 
   logs = run_on(chosen, @grades, profile, saw.kerf_cm, saw.overlength_cm)

@@ -1,7 +1,8 @@
 // The most that one trunk may deliver under a contract or an order. As in a Trunk, every number is
 // a plain Int, so that a slip is a failure that C can report.
 
-import ./grade { Grade, Log }
+import ./catalog { Catalog }
+import ./grade { Log }
 import ./rules { counts_for, use_of }
 import ./units { Amount, Liters, max_length_cm }
 
@@ -23,10 +24,6 @@ pub data Quota {
   amount: Int,
 }
 
-// Says what the number of a mill or a grade stands for. Each price list brings new numbers, so a
-// quota goes by their names.
-pub data Names { mills: [Text], grades: [Grade] }
-
 pub type QuotaUnit = liters | logs
 
 // Every unit. Exporting these is what gives C a name for each one's number.
@@ -37,12 +34,14 @@ pub spec fn Quota.is_contract(self) -> Bool {
   @unit == Int(QuotaUnit.liters) and @grade is none and @sold_length_cm is none
 }
 
-// Returns how much of the quota a log uses.
-pub fn Quota.share_of(self, log: Log, names: Names) -> Liters {
-  claim result == counts_for(log, self, names)
+// Returns how much of the quota a log uses. Each price list brings new numbers for its mill and its
+// grades, so this goes by their names.
+pub fn Quota.share_of(self, log: Log, catalog: Catalog) -> Liters {
+  claim result == counts_for(log, self, catalog)
 
-  if names.mills.get(log.mill) != names.mills.get(@mill) { return 0 }
-  if @grade is some(grade) and names.grades.get(log.grade)?.name != names.grades.get(grade)?.name {
+  if catalog.mill_names.get(log.mill) != catalog.mill_names.get(@mill) { return 0 }
+  if @grade is some(grade)
+      and catalog.grades.get(log.grade)?.name != catalog.grades.get(grade)?.name {
     return 0
   }
 
@@ -50,11 +49,11 @@ pub fn Quota.share_of(self, log: Log, names: Names) -> Liters {
   if @unit == Int(QuotaUnit.logs) { 1 } else { log.liters }
 }
 
-pub fn Quota.used_by(self, logs: [Log], names: Names) -> Amount {
+pub fn Quota.used_by(self, logs: [Log], catalog: Catalog) -> Amount {
   proved require logs.size <= max_length_cm
-  claim result == use_of(logs, self, names)
+  claim result == use_of(logs, self, catalog)
 
-  logs.sum(log => Int(@share_of(log, names)))
+  logs.sum(log => Int(@share_of(log, catalog)))
 }
 
 // Each case holds the index of the quota that's wrong.
@@ -78,29 +77,31 @@ BadQuota is Shown {
 }
 
 // The length is listed in the quota's grade, or if it names no grade, in one of its mill's.
-spec fn Quota.is_listed(self, length_cm: Int, grades: [Grade]) -> Bool {
-  any number, grade in grades {
+spec fn Quota.is_listed(self, length_cm: Int, catalog: Catalog) -> Bool {
+  any number, grade in catalog.grades {
     (if @grade is some(named) { number == named } else { grade.mill == @mill })
       and any row in grade.rows { row.length_cm == length_cm }
   }
 }
 
-pub spec fn Quota.is_valid(self, mill_count: Int, grades: [Grade]) -> Bool {
-  0 <= @mill < mill_count
-    and if @grade is some(number) { 0 <= number < grades.size and grades[number].mill == @mill }
-    and if @sold_length_cm is some(length_cm) { @is_listed(length_cm, grades) }
+pub spec fn Quota.is_valid(self, catalog: Catalog) -> Bool {
+  0 <= @mill < catalog.mill_names.size
+    and if @grade is some(number) {
+      0 <= number < catalog.grades.size and catalog.grades[number].mill == @mill
+    }
+    and if @sold_length_cm is some(length_cm) { @is_listed(length_cm, catalog) }
     and @amount >= 0
     and (@unit == Int(QuotaUnit.liters) or @unit == Int(QuotaUnit.logs))
 }
 
 // The quota that this names is wrong in the way that it says.
-pub spec fn BadQuota.is_in(self, quotas: [Quota], mill_count: Int, grades: [Grade]) -> Bool {
+pub spec fn BadQuota.is_in(self, quotas: [Quota], catalog: Catalog) -> Bool {
   match self {
-    :unknown_mill(i) => i < quotas.size and not 0 <= quotas[i].mill < mill_count
+    :unknown_mill(i) => i < quotas.size and not 0 <= quotas[i].mill < catalog.mill_names.size
     :unknown_grade(i) => quotas.get(i)?.grade is some(number)
-      and not (0 <= number < grades.size and grades[number].mill == quotas[i].mill)
+      and not (0 <= number < catalog.grades.size and catalog.grades[number].mill == quotas[i].mill)
     :unlisted_length(i) => quotas.get(i)?.sold_length_cm is some(length_cm)
-      and not quotas[i].is_listed(length_cm, grades)
+      and not quotas[i].is_listed(length_cm, catalog)
     :negative_amount(i) => i < quotas.size and quotas[i].amount < 0
     :unknown_unit(i) => i < quotas.size
       and quotas[i].unit != Int(QuotaUnit.liters)
@@ -109,17 +110,17 @@ pub spec fn BadQuota.is_in(self, quotas: [Quota], mill_count: Int, grades: [Grad
 }
 
 // Fails at the first quota that can't be right.
-pub fn check_quotas(quotas: [Quota], mill_count: Size, grades: [Grade]) fails BadQuota {
-  claim succeeds == every quota in quotas { quota.is_valid(mill_count, grades) }
-  claim if fails bad { bad.is_in(quotas, mill_count, grades) }
+pub fn check_quotas(quotas: [Quota], catalog: Catalog) fails BadQuota {
+  claim succeeds == every quota in quotas { quota.is_valid(catalog) }
+  claim if fails bad { bad.is_in(quotas, catalog) }
 
   for i, quota in quotas {
-    if not 0 <= quota.mill < mill_count { fail :unknown_mill(i) }
-    if quota.grade is some(number) and grades.get(number)?.mill != quota.mill {
+    if not 0 <= quota.mill < catalog.mill_names.size { fail :unknown_mill(i) }
+    if quota.grade is some(number) and catalog.grades.get(number)?.mill != quota.mill {
       fail :unknown_grade(i)
     }
 
-    if quota.sold_length_cm is some(length_cm) and not quota.may_name(length_cm, grades) {
+    if quota.sold_length_cm is some(length_cm) and not quota.may_name(length_cm, catalog) {
       fail :unlisted_length(i)
     }
 
@@ -129,8 +130,8 @@ pub fn check_quotas(quotas: [Quota], mill_count: Size, grades: [Grade]) fails Ba
 }
 
 // Tells whether the quota's grade lists a length, or if it names no grade, any of its mill's.
-fn Quota.may_name(self, length_cm: Int, grades: [Grade]) -> Bool {
-  for number, grade in grades {
+fn Quota.may_name(self, length_cm: Int, catalog: Catalog) -> Bool {
+  for number, grade in catalog.grades {
     is_named = grade.mill == @mill and (@grade is none or @grade == number)
     if is_named and grade.rows.any(row => row.length_cm == length_cm) { return true }
   }

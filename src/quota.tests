@@ -1,4 +1,5 @@
-import ./samples { flat_grade, in_liters, in_logs }
+import ./grade { Grade }
+import ./samples { catalog_of, flat_grade, in_liters, in_logs }
 
 const sample_log = Log {
   from_cm: 0,
@@ -13,17 +14,18 @@ const sample_log = Log {
 }
 
 test "a quota covers the logs that match all that it names, by either of their mill's lists" {
-  mills: List<Text> = ["Huber", "Moser", "Huber"]
+  mill_names: List<Text> = ["Huber", "Moser", "Huber"]
   grades = [(0, "B"), (0, "C"), (1, "C"), (2, "C"), (2, "B")].map(((mill, name)) => {
     Grade { ..flat_grade(mill, []), name }
   })
 
   (mill, grade, length_cm) = (each(0..3), each(none, 0, 1, 2, 3, 4), each(none, 400, 410))
   is_covered = mill != 1 and grade != 0 and grade != 4 and length_cm != 410
-  (logs, names) = ([sample_log, Log { ..sample_log, mill: 2, grade: 3 }], Names { mills, grades })
-  expect in_liters(0, mill, grade, length_cm).used_by(logs, names)
+  logs = [sample_log, Log { ..sample_log, mill: 2, grade: 3 }]
+  catalog = Catalog { mill_names, grades }
+  expect in_liters(0, mill, grade, length_cm).used_by(logs, catalog)
     == if is_covered { 566 } else { 0 }
-  expect in_logs(0, mill, grade, length_cm).used_by(logs, names) == if is_covered { 2 } else { 0 }
+  expect in_logs(0, mill, grade, length_cm).used_by(logs, catalog) == if is_covered { 2 } else { 0 }
 }
 
 // Checks a quota that comes second, in a market whose first mill has two grades.
@@ -34,7 +36,7 @@ fn check(quota: Quota) {
     flat_grade(1, [(300, 9_000)]),
   ]
 
-  check_quotas([in_logs(1, 0), quota], 2, grades)
+  check_quotas([in_logs(1, 0), quota], catalog_of(grades))
 }
 
 test "a quota may name a grade, a length or both, and have any amount from 0 up" {
@@ -52,5 +54,5 @@ test "a quota that can't be right is refused, with its index" {
 }
 
 test "of several bad quotas, the first is reported" {
-  expect check_quotas([in_logs(-1, 0), in_logs(1, 7)], 1, []) fails :negative_amount(0)
+  expect check_quotas([in_logs(-1, 0), in_logs(1, 7)], catalog_of([])) fails :negative_amount(0)
 }

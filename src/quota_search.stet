@@ -3,27 +3,28 @@
 part proofs/quota_search
 
 import ./budget { Budget, TooLarge, steps_to_keep_number }
+import ./catalog { Catalog }
 import ./grade { Log }
 import ./moves { Amounts, Move, are_moves, best_of, choice, less, most_from }
-import ./quota { Names, Quota }
+import ./quota { Quota }
 import ./rules { are_apart, are_unambiguous, counts_for, keeps, use_of, wins_tie, worth }
 import ./search { Search }
 import ./table { Table }
 import ./units { Amount, LengthCm, max_length_cm }
 
 // One search, which keeps just these quotas.
-type Round { search: Search, names: Names, logs_at: [List<Log>], first: Quota, others: [Quota] }
+type Round { search: Search, logs_at: [List<Log>], first: Quota, others: [Quota] }
 
 // Besides what it uses of the other quotas, a move takes about this many numbers.
 const numbers_in_move = 8
 
 // The logs keep the quotas, and no others that do are worth more or would win a tie.
-pub spec fn is_best(logs: [Log], search: Search, quotas: [Quota], names: Names) -> Bool {
-  search.is_plan(logs) and keeps(logs, quotas, names) and every rival: List<Log> {
-    if search.is_plan(rival) and keeps(rival, quotas, names) {
+pub spec fn is_best(logs: [Log], search: Search, quotas: [Quota]) -> Bool {
+  search.is_plan(logs) and keeps(logs, quotas, search.catalog) and every rival: List<Log> {
+    if search.is_plan(rival) and keeps(rival, quotas, search.catalog) {
       worth(rival) <= worth(logs)
         and if worth(rival) == worth(logs) {
-          wins_tie(logs, rival, search.grades, search.profile.trunk)
+          wins_tie(logs, rival, search.catalog.grades, search.profile.trunk)
         }
     }
   }
@@ -36,28 +37,26 @@ pub spec fn is_best(logs: [Log], search: Search, quotas: [Quota], names: Names) 
 pub fn best_logs_within(
   search: Search,
   quotas: [Quota],
-  names: Names,
   unlimited: [Log],
   max_steps: Size,
 ) -> List<Log> fails TooLarge {
-  proved require every grade in search.grades { are_unambiguous(grade.rows) }
-  proved require is_best(unlimited, search, [], names)
-    and every quota in quotas { quota.amount >= 0 }
+  proved require every grade in search.catalog.grades { are_unambiguous(grade.rows) }
+  proved require is_best(unlimited, search, []) and every quota in quotas { quota.amount >= 0 }
   claim terminates
   claim if succeeds {
-    is_best(result, search, quotas, names) and result.size <= max_length_cm
+    is_best(result, search, quotas) and result.size <= max_length_cm
   }
 
-  claim if keeps(unlimited, quotas, names) { succeeds and result == unlimited }
+  claim if keeps(unlimited, quotas, search.catalog) { succeeds and result == unlimited }
 
   var logs = copy unlimited
   proof logs_are_few(search, logs)
-  if tightest_broken(quotas, logs, names) is none { return logs }
+  if tightest_broken(quotas, logs, search.catalog) is none { return logs }
 
   var budget = Budget.new(max_steps), enforced = List<Quota>()
   logs_at = search.saleable_logs(edit budget)
-  while tightest_broken(quotas, logs, names) is some(broken) {
-    invariant is_best(logs, search, enforced, names) and logs.size <= max_length_cm
+  while tightest_broken(quotas, logs, search.catalog) is some(broken) {
+    invariant is_best(logs, search, enforced) and logs.size <= max_length_cm
     invariant every quota in enforced { quotas.has(quota) and Amount.of(quota.amount) is not none }
     decreases count_missing(quotas, enforced)
 
@@ -66,7 +65,7 @@ pub fn best_logs_within(
     // A Table is smallest if its first quota has the largest amount.
     enforced.insert(enforced.partition_point(quota => quota.amount > broken.amount), broken)
     proof fewer_are_missing(quotas, before, enforced, broken)
-    round = Round { search, names, logs_at, first: enforced[0], others: enforced[1..] }
+    round = Round { search, logs_at, first: enforced[0], others: enforced[1..] }
     logs = round.best_logs(edit budget)
     proof logs_are_few(search, logs)
   }
@@ -76,14 +75,14 @@ pub fn best_logs_within(
 
 // A small amount adds least to the search. The rest of the key makes the choice, and so the number
 // of steps, the same for the quotas in any order.
-fn tightest_broken(quotas: [Quota], logs: [Log], names: Names) -> Quota? {
+fn tightest_broken(quotas: [Quota], logs: [Log], catalog: Catalog) -> Quota? {
   proved require logs.size <= max_length_cm
-  claim (result is none) == keeps(logs, quotas, names)
+  claim (result is none) == keeps(logs, quotas, catalog)
   claim if result is some(quota) {
-    quotas.has(quota) and quota.amount < quota.used_by(logs, names)
+    quotas.has(quota) and quota.amount < quota.used_by(logs, catalog)
   }
 
-  broken = quotas.filter(quota => quota.used_by(logs, names) > quota.amount)
+  broken = quotas.filter(quota => quota.used_by(logs, catalog) > quota.amount)
   try broken.min_by(quota => {
     (quota.amount, quota.unit, quota.mill, quota.grade else -1, quota.sold_length_cm else -1)
   })
@@ -92,7 +91,7 @@ fn tightest_broken(quotas: [Quota], logs: [Log], names: Names) -> Quota? {
 fn Round.best_logs(self, edit budget: Budget) -> List<Log> fails TooLarge {
   proved require @search.are_saleable(@logs_at)
   proved require every quota in [@first] + @others { Amount.of(quota.amount) is not none }
-  claim if succeeds { is_best(result, @search, [@first] + @others, @names) }
+  claim if succeeds { is_best(result, @search, [@first] + @others) }
 
   moves_at = @moves(edit budget)
   amounts = Amounts { first: @first.amount, others: @others.map(quota => Amount(quota.amount)) }
@@ -140,11 +139,11 @@ fn Round.moves(self, edit budget: Budget) -> List<List<Move>> fails TooLarge {
 fn Round.cutting(self, log: Log) -> Move {
   claim @is_cutting(result, log)
 
-  others = @others.map(quota => Amount(quota.share_of(log, @names)))
+  others = @others.map(quota => Amount(quota.share_of(log, @search.catalog)))
   Move {
     to_cm: @mark_from(@search.rest_after(log)),
     value_cents: log.value_cents,
-    used: Amounts { first: @first.share_of(log, @names), others },
+    used: Amounts { first: @first.share_of(log, @search.catalog), others },
   }
 }
 

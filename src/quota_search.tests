@@ -1,10 +1,8 @@
 import ./grade { Grade }
 import ./profile { Profile }
-import ./samples { cone, flat_grade, in_liters, in_logs }
+import ./samples { catalog_of, cone, flat_grade, in_liters, in_logs }
 import ./search { Spacing }
 import ./trunk { Trunk }
-
-const mills: List<Text> = ["Huber", "Moser"]
 
 // At 300 mm, a log of 400 cm has 283 liters, and one of 500 cm has 353.
 fn three_grades() -> List<Grade> {
@@ -23,8 +21,8 @@ fn cut(
   grades: [Grade] = three_grades(),
 ) -> List<(Int, Int, Int)> {
   (profile, spacing) = (Profile.of(trunk), Spacing { grid_cm: 1, kerf_cm: 1 })
-  search = Search { grades, buyers: [0, 1], profile, spacing }
-  logs = best_logs_within(search, quotas, Names { mills, grades }, search.best_logs(), max_steps)
+  search = Search { catalog: catalog_of(grades), buyers: [0, 1], profile, spacing }
+  logs = best_logs_within(search, quotas, search.best_logs(), max_steps)
   logs.map(log => (Int(log.from_cm), Int(log.to_cm), Int(log.grade)))
 }
 

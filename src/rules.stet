@@ -1,9 +1,10 @@
 // Says what makes a plan right, in terms of the trunk as it was measured. The claims on
 // `Market.best_plan` and `Market.best_plan_within` are made of these, and none of them ever runs.
 
+import ./catalog { Catalog }
 import ./grade { Grade, Limits, Log, Price, Row }
 import ./layout { Piece }
-import ./quota { Names, Quota, QuotaUnit }
+import ./quota { Quota, QuotaUnit }
 import ./scaling
 import ./trunk { Trunk }
 
@@ -126,25 +127,25 @@ pub spec fn worth(logs: [Log]) -> Int { logs.sum(log => log.value_cents) }
 
 // The log matches all that the quota names. Lists with the same name are one mill, and its grades
 // with the same name are one grade.
-spec fn is_covered(log: Log, quota: Quota, names: Names) -> Bool {
-  names.mills.get(quota.mill) == names.mills.get(log.mill)
+spec fn is_covered(log: Log, quota: Quota, catalog: Catalog) -> Bool {
+  catalog.mill_names.get(quota.mill) == catalog.mill_names.get(log.mill)
     and if quota.grade is some(number) {
-      names.grades.get(number)?.name == names.grades.get(log.grade)?.name
+      catalog.grades.get(number)?.name == catalog.grades.get(log.grade)?.name
     }
     and (quota.sold_length_cm is none or quota.sold_length_cm == log.sold_length_cm)
 }
 
-pub spec fn counts_for(log: Log, quota: Quota, names: Names) -> Int {
-  if not is_covered(log, quota, names) { return 0 }
+pub spec fn counts_for(log: Log, quota: Quota, catalog: Catalog) -> Int {
+  if not is_covered(log, quota, catalog) { return 0 }
   if quota.unit == Int(QuotaUnit.logs) { 1 } else { log.liters }
 }
 
-pub spec fn use_of(logs: [Log], quota: Quota, names: Names) -> Int {
-  logs.sum(log => counts_for(log, quota, names))
+pub spec fn use_of(logs: [Log], quota: Quota, catalog: Catalog) -> Int {
+  logs.sum(log => counts_for(log, quota, catalog))
 }
 
-pub spec fn keeps(logs: [Log], quotas: [Quota], names: Names) -> Bool {
-  every quota in quotas { use_of(logs, quota, names) <= quota.amount }
+pub spec fn keeps(logs: [Log], quotas: [Quota], catalog: Catalog) -> Bool {
+  every quota in quotas { use_of(logs, quota, catalog) <= quota.amount }
 }
 
 // The index of the row that prices the log, among the rows of its grade.

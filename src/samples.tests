@@ -1,5 +1,6 @@
 // Builds the values that several modules' tests need.
 
+import ./catalog { Catalog }
 import ./grade { Grade, Limits, Log, Price, Row }
 import ./profile { Flaws }
 import ./quota { Quota, QuotaUnit }
@@ -66,3 +67,8 @@ pub fn in_liters(amount: Int, mill: Int, grade: Int? = none, sold_length_cm: Int
 pub fn in_logs(amount: Int, mill: Int, grade: Int? = none, sold_length_cm: Int? = none) -> Quota {
   Quota { mill, grade, sold_length_cm, unit: Int(QuotaUnit.logs), amount }
 }
+
+const two_mills: List<Text> = ["Huber", "Moser"]
+
+// Returns a catalog for grades that belong to mills 0 and 1.
+pub fn catalog_of(grades: [Grade]) -> Catalog { Catalog { mill_names: two_mills, grades } }

@@ -3,7 +3,8 @@
 part proofs/search
 
 import ./budget { Budget, TooLarge, steps_to_keep_number }
-import ./grade { Grade, Log, appraise }
+import ./catalog { Catalog }
+import ./grade { Log, appraise }
 import ./profile { Profile }
 import ./rules {
   are_apart, are_unambiguous, is_ahead, is_possible, is_priced_by, is_sale, meets_limits,
@@ -16,7 +17,7 @@ pub data Spacing { grid_cm: LengthCm, kerf_cm: LengthCm } where grid_cm > 0
 
 const numbers_in_log = 9
 
-pub data Search { grades: [Grade], buyers: [Int], profile: read Profile, spacing: Spacing }
+pub data Search { catalog: Catalog, buyers: [Int], profile: read Profile, spacing: Spacing }
 
 // The best that can be done with the wood from some position up to the tip.
 type Best { value_cents: Int, first: Log? }
@@ -28,7 +29,9 @@ pub fn Search.best_logs(self) -> List<Log> {
   claim every rival: List<Log> {
     if @is_plan(rival) {
       worth(rival) <= worth(result)
-        and if worth(rival) == worth(result) { wins_tie(result, rival, @grades, @profile.trunk) }
+        and if worth(rival) == worth(result) {
+          wins_tie(result, rival, @catalog.grades, @profile.trunk)
+        }
     }
   }
 
@@ -38,7 +41,7 @@ pub fn Search.best_logs(self) -> List<Log> {
     if @is_plan(rival) {
       worth(rival) <= best[0].value_cents
         and if worth(rival) == best[0].value_cents {
-          wins_tie(logs, rival, @grades, @profile.trunk)
+          wins_tie(logs, rival, @catalog.grades, @profile.trunk)
         }
     }
   } by {
@@ -50,11 +53,11 @@ pub fn Search.best_logs(self) -> List<Log> {
 }
 
 pub spec fn Search.is_plan(self, logs: [Log]) -> Bool {
-  is_possible(logs, @grades, @buyers, @profile.trunk, @spacing.grid_cm, @spacing.kerf_cm)
+  is_possible(logs, @catalog.grades, @buyers, @profile.trunk, @spacing.grid_cm, @spacing.kerf_cm)
 }
 
 pub spec fn Search.allows(self, log: Log) -> Bool {
-  is_sale(log, @grades, @buyers, @profile.trunk) and log.from_cm % @spacing.grid_cm == 0
+  is_sale(log, @catalog.grades, @buyers, @profile.trunk) and log.from_cm % @spacing.grid_cm == 0
 }
 
 pub spec fn Search.are_saleable(self, logs_at: [List<Log>]) -> Bool {
@@ -65,19 +68,19 @@ pub spec fn Search.are_saleable(self, logs_at: [List<Log>]) -> Bool {
 pub spec fn Search.are_all_at(self, logs: [Log], at_cm: Int) -> Bool {
   every log: Log { logs.has(log) == (@allows(log) and log.from_cm == at_cm) }
     and every i, log in logs {
-      every j in 0..i { is_ahead(logs[j], log, @grades, @profile.trunk) }
+      every j in 0..i { is_ahead(logs[j], log, @catalog.grades, @profile.trunk) }
     }
 }
 
 // Returns every log that could be sold. The item at x has those that begin x cm from the butt, in
 // the order in which they win a tie.
 pub fn Search.saleable_logs(self, edit budget: Budget) -> List<List<Log>> fails TooLarge {
-  proved require every grade in @grades { are_unambiguous(grade.rows) }
+  proved require every grade in @catalog.grades { are_unambiguous(grade.rows) }
   claim if succeeds { @are_saleable(result) }
 
-  is_wanted = @grades.map(grade => @buyers.has(grade.mill))
+  is_wanted = @catalog.grades.map(grade => @buyers.has(grade.mill))
   var logs_at = List.filled(@profile.length_cm, List<Log>())
-  var reach_cm = List.filled(@grades.size, @profile.length_cm)
+  var reach_cm = List.filled(@catalog.grades.size, @profile.length_cm)
   for at_cm in reverse 0..@profile.length_cm {
     invariant every x, logs in logs_at {
       if x < at_cm { logs.is_empty() } else { @are_all_at(logs, x) }
@@ -94,19 +97,19 @@ pub fn Search.saleable_logs(self, edit budget: Budget) -> List<List<Log>> fails 
 fn Search.logs_from(self, at_cm: LengthCm, reach_cm: [LengthCm]) -> List<Log> {
   proved require at_cm < @profile.length_cm and at_cm % @spacing.grid_cm == 0
   proved require @are_reaches_from(reach_cm, at_cm)
-  proved require every grade in @grades { are_unambiguous(grade.rows) }
+  proved require every grade in @catalog.grades { are_unambiguous(grade.rows) }
   claim @are_all_at(result, at_cm)
 
   var logs = List<Log>()
-  for number, grade in @grades {
+  for number, grade in @catalog.grades {
     invariant @are_all_before(logs, at_cm, number, 0)
 
     for i, row in grade.rows {
       invariant @are_all_before(logs, at_cm, number, i)
 
       if at_cm + row.length_cm + grade.allowance_cm > reach_cm[number] { continue }
-      log = appraise(@grades, number, row, @profile, at_cm) else continue
-      prove @allows(log) and row_number(log, @grades, @profile.trunk) == i
+      log = appraise(@catalog.grades, number, row, @profile, at_cm) else continue
+      prove @allows(log) and row_number(log, @catalog.grades, @profile.trunk) == i
       logs.push(log)
     }
   }
@@ -117,12 +120,12 @@ fn Search.logs_from(self, at_cm: LengthCm, reach_cm: [LengthCm]) -> List<Log> {
 fn Search.best_by_position(self) -> List<Best> {
   claim @is_solved_from(result, 0)
 
-  is_wanted = @grades.map(grade => @buyers.has(grade.mill))
+  is_wanted = @catalog.grades.map(grade => @buyers.has(grade.mill))
   var best = List.filled(@profile.length_cm + 1, Best { value_cents: 0, first: none })
 
   // For each grade, this is how far up the wood stays within its limits. So a log's whole length
   // is checked by one comparison.
-  var reach_cm = List.filled(@grades.size, @profile.length_cm)
+  var reach_cm = List.filled(@catalog.grades.size, @profile.length_cm)
 
   for at_cm in reverse 0..@profile.length_cm {
     // Every position above this one has its best value, so a log only has to look up what's left.
@@ -141,10 +144,10 @@ fn Search.best_by_position(self) -> List<Best> {
 // Stops each grade's reach at `at_cm` if that grade can't have the centimeter that begins there.
 fn Search.shorten(self, edit reach_cm: [LengthCm], is_wanted: [Bool], at_cm: LengthCm) {
   proved require at_cm < @profile.length_cm and @are_reaches_from(reach_cm, at_cm + 1)
-  proved require is_wanted == @grades.map(grade => @buyers.has(grade.mill))
+  proved require is_wanted == @catalog.grades.map(grade => @buyers.has(grade.mill))
   claim @are_reaches_from(reach_cm, at_cm)
 
-  for number, grade in @grades {
+  for number, grade in @catalog.grades {
     if not (is_wanted[number] and grade.limits.allow(@profile, at_cm)) { reach_cm[number] = at_cm }
   }
 }
@@ -156,7 +159,7 @@ fn Search.best_from(self, at_cm: LengthCm, best: [Best], reach_cm: [LengthCm]) -
   claim @is_attained(result, best, at_cm) and @is_unbeaten(result, best, at_cm)
 
   var here = best[at_cm + 1]
-  for number, grade in reverse @grades {
+  for number, grade in reverse @catalog.grades {
     // `here` is the best of the grades that have been tried, which are the later ones.
     invariant @is_attained(here, best, at_cm) and @is_unbeaten_after(here, best, at_cm, number, 0)
 
@@ -164,8 +167,8 @@ fn Search.best_from(self, at_cm: LengthCm, best: [Best], reach_cm: [LengthCm]) -
       invariant @is_attained(here, best, at_cm) and @is_unbeaten_after(here, best, at_cm, number, i)
 
       if at_cm + row.length_cm + grade.allowance_cm > reach_cm[number] { continue }
-      log = appraise(@grades, number, row, @profile, at_cm) else continue
-      prove @allows(log) and row_number(log, @grades, @profile.trunk) <= i
+      log = appraise(@catalog.grades, number, row, @profile, at_cm) else continue
+      prove @allows(log) and row_number(log, @catalog.grades, @profile.trunk) <= i
       value_cents = log.value_cents + best[@rest_after(log)].value_cents
       if value_cents >= here.value_cents { here = Best { value_cents, first: log } }
     }

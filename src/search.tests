@@ -1,4 +1,5 @@
-import ./samples { cone, defect, flat_grade }
+import ./grade { Grade }
+import ./samples { catalog_of, cone, defect, flat_grade }
 import ./trunk { Trunk }
 
 const fine = Spacing { grid_cm: 1, kerf_cm: 1 }
@@ -11,7 +12,7 @@ fn cut(
   buyers: [Int] = [0, 1],
 ) -> List<(Int, Int, Int)> {
   profile = Profile.of(trunk)
-  logs = Search { grades, buyers, profile, spacing }.best_logs()
+  logs = Search { catalog: catalog_of(grades), buyers, profile, spacing }.best_logs()
   logs.map(log => (Int(log.from_cm), Int(log.to_cm), Int(log.mill)))
 }
 
@@ -69,7 +70,8 @@ test "every log that could be sold is listed where it begins, by grade and then 
   grades = [flat_grade(0, [(5, 9_000), (3, 9_000)]), flat_grade(1, [(2, 9_000)])]
   profile = Profile.of(cone(7, 300, 300, [defect(:rot, 6, 7, 40)]))
   var budget = Budget.new(1_000_000)
-  search = Search { grades, buyers: [1, 0], profile, spacing: Spacing { ..fine, grid_cm: 2 } }
+  spacing = Spacing { ..fine, grid_cm: 2 }
+  search = Search { catalog: catalog_of(grades), buyers: [1, 0], profile, spacing }
   expect search.saleable_logs(edit budget).map(logs => logs.map(log => Int(log.to_cm)))
     == [[5, 3, 2], [], [5, 4], [], [6], [], []]
 }
@@ -77,6 +79,6 @@ test "every log that could be sold is listed where it begins, by grade and then 
 test "listing more logs than the budget allows is refused" {
   (grades, profile) = ([flat_grade(0, [(5, 9_000)])], Profile.of(cone(900, 300, 300)))
   var budget = Budget.new(1_000)
-  search = Search { grades, buyers: [0], profile, spacing: fine }
+  search = Search { catalog: catalog_of(grades), buyers: [0], profile, spacing: fine }
   expect search.saleable_logs(edit budget) fails TooLarge {}
 }

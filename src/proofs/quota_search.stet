@@ -12,9 +12,11 @@ spec fn Round.skips_no_mark(self, from_cm: Int, to_cm: Int) -> Bool {
 spec fn Round.is_cutting(self, move: Move, log: Log) -> Bool {
   @skips_no_mark(@search.rest_after(log), move.to_cm)
     and move.value_cents == log.value_cents
-    and move.used.first == counts_for(log, @first, @names)
+    and move.used.first == counts_for(log, @first, @search.catalog)
     and move.used.others.size == @others.size
-    and every q, quota in @others { move.used.others[q] == counts_for(log, quota, @names) }
+    and every q, quota in @others {
+      move.used.others[q] == counts_for(log, quota, @search.catalog)
+    }
 }
 
 spec fn Round.is_wasting(self, move: Move, at_cm: Int) -> Bool {
@@ -60,9 +62,9 @@ spec fn Round.chosen(
 spec fn Round.is_open(self, logs: [Log], at_cm: Int, first: Int, others: [Amount]) -> Bool {
   @search.is_plan(logs)
     and if logs.size > 0 { at_cm <= logs[0].from_cm }
-    and use_of(logs, @first, @names) <= first
+    and use_of(logs, @first, @search.catalog) <= first
     and others.size == @others.size
-    and every q, quota in @others { use_of(logs, quota, @names) <= others[q] }
+    and every q, quota in @others { use_of(logs, quota, @search.catalog) <= others[q] }
 }
 
 // Every log is at least 1 cm long.
@@ -165,7 +167,7 @@ proof fn no_rival_wins(
   spec most = most_from(moves_at, at_cm, first, others)
   claim worth(rival) <= most
   claim if worth(rival) == most {
-    wins_tie(logs, rival, round.search.grades, round.search.profile.trunk)
+    wins_tie(logs, rival, round.search.catalog.grades, round.search.profile.trunk)
   }
 
   decreases moves_at.size - at_cm
@@ -179,9 +181,10 @@ proof fn no_rival_wins(
     spec rest = if i < here.size { rival[1..] } else { rival }
     spec left = less(others, move.used.others)
     prove every quota: Quota {
-      use_of(rival, quota, round.names)
-          == counts_for(rival[0], quota, round.names) + use_of(rival[1..], quota, round.names)
-        and use_of(rival[1..], quota, round.names) >= 0
+      use_of(rival, quota, round.search.catalog)
+          == counts_for(rival[0], quota, round.search.catalog)
+            + use_of(rival[1..], quota, round.search.catalog)
+        and use_of(rival[1..], quota, round.search.catalog) >= 0
     }
 
     prove move.fits(first, others)
@@ -217,14 +220,15 @@ proof fn chosen_is_best(round: Round, moves_at: [List<Move>], amounts: Amounts) 
   require every q, quota in round.others { amounts.others[q] == quota.amount }
 
   spec logs = round.chosen(moves_at, 0, amounts.first, amounts.others)
-  claim is_best(logs, round.search, [round.first] + round.others, round.names)
+  claim is_best(logs, round.search, [round.first] + round.others)
 
   chosen_is_open(round, moves_at, 0, amounts.first, amounts.others)
   prove every rival: List<Log> {
-    if round.search.is_plan(rival) and keeps(rival, [round.first] + round.others, round.names) {
+    if round.search.is_plan(rival)
+        and keeps(rival, [round.first] + round.others, round.search.catalog) {
       worth(rival) <= worth(logs)
         and if worth(rival) == worth(logs) {
-          wins_tie(logs, rival, round.search.grades, round.search.profile.trunk)
+          wins_tie(logs, rival, round.search.catalog.grades, round.search.profile.trunk)
         }
     }
   } by {

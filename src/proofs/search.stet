@@ -4,7 +4,7 @@ part of search
 
 // A log of this grade that begins at `at_cm` suits a buyer just if it ends by `reach_cm`.
 spec fn Search.is_reach(self, number: Int, at_cm: Int, reach_cm: Int) -> Bool {
-  grade = @grades.get(number) else return false
+  grade = @catalog.grades.get(number) else return false
   at_cm <= reach_cm <= @profile.length_cm and every to_cm: LengthCm {
     (at_cm < to_cm <= reach_cm)
       == (@buyers.has(grade.mill) and meets_limits(@profile.trunk, grade.limits, at_cm, to_cm))
@@ -12,7 +12,8 @@ spec fn Search.is_reach(self, number: Int, at_cm: Int, reach_cm: Int) -> Bool {
 }
 
 spec fn Search.are_reaches_from(self, reach_cm: [LengthCm], at_cm: Int) -> Bool {
-  reach_cm.size == @grades.size and every n in 0..@grades.size { @is_reach(n, at_cm, reach_cm[n]) }
+  reach_cm.size == @catalog.grades.size
+    and every n in 0..@catalog.grades.size { @is_reach(n, at_cm, reach_cm[n]) }
 }
 
 // Like `are_all_at`, but it stops short of this row of this grade.
@@ -22,10 +23,10 @@ spec fn Search.are_all_before(self, logs: [Log], at_cm: Int, grade: Int, row: In
       == (@allows(log)
         and log.from_cm == at_cm
         and (log.grade < grade
-          or (log.grade == grade and row_number(log, @grades, @profile.trunk) < row)))
+          or (log.grade == grade and row_number(log, @catalog.grades, @profile.trunk) < row)))
   }
     and every i, log in logs {
-      every j in 0..i { is_ahead(logs[j], log, @grades, @profile.trunk) }
+      every j in 0..i { is_ahead(logs[j], log, @catalog.grades, @profile.trunk) }
     }
 }
 
@@ -49,7 +50,7 @@ spec fn Search.is_no_better(self, log: Log, here: Best, best: [Best]) -> Bool {
   @value_with(log, best) < here.value_cents
     or (@value_with(log, best) == here.value_cents
       and here.first is some(first)
-      and (first == log or is_ahead(first, log, @grades, @profile.trunk)))
+      and (first == log or is_ahead(first, log, @catalog.grades, @profile.trunk)))
 }
 
 // No log from `at_cm` up is better.
@@ -73,7 +74,8 @@ spec fn Search.is_unbeaten_after(
         and (log.from_cm > at_cm
           or (log.from_cm == at_cm
             and (log.grade > grade
-              or (log.grade == grade and row_number(log, @grades, @profile.trunk) >= row)))) {
+              or (log.grade == grade
+                and row_number(log, @catalog.grades, @profile.trunk) >= row)))) {
       @is_no_better(log, here, best)
     }
   }
@@ -128,7 +130,7 @@ proof fn no_rival_is_ahead(search: Search, best: [Best], logs: [Log], rival: [Lo
   require are_apart(rival, search.spacing.kerf_cm), every log in rival { search.allows(log) }
   require if rival.size > 0 { at_cm <= rival[0].from_cm }
   claim if worth(rival) == best[at_cm].value_cents {
-    wins_tie(logs, rival, search.grades, search.profile.trunk)
+    wins_tie(logs, rival, search.catalog.grades, search.profile.trunk)
   }
 
   decreases rival.size
