@@ -65,24 +65,17 @@ pub fn Limits.allow_between(self, profile: Profile, from_cm: LengthCm, to_cm: In
 }
 
 // Returns the log that a row's length would give at `from_cm`, or none if the row has no price for
-// its thickness. It's up to the caller to check the grade's limits.
-pub fn appraise(
-  grades: [Grade],
-  number: Size,
-  row: Row,
-  profile: Profile,
-  from_cm: LengthCm,
-) -> Log? {
-  require number < grades.size
-  require from_cm + row.length_cm + grades[number].allowance_cm <= profile.length_cm
+// its thickness. `number` is the grade's own. It's up to the caller to check the grade's limits.
+pub fn appraise(grade: Grade, number: Size, row: Row, profile: Profile, from_cm: LengthCm) -> Log? {
+  require from_cm + row.length_cm + grade.allowance_cm <= profile.length_cm
 
   // It finds the one log that the row prices there, if there is one.
   claim every log: Log {
     (result == log)
       == (log.from_cm == from_cm
         and log.grade == number
-        and log.mill == grades[number].mill
-        and is_priced_by(log, row, grades[number].allowance_cm, profile.trunk))
+        and log.mill == grade.mill
+        and is_priced_by(log, row, grade.allowance_cm, profile.trunk))
   }
 
   middle_cm = profile.thicknesses[from_cm + row.length_cm / 2].down_mm / 10
@@ -90,8 +83,8 @@ pub fn appraise(
   liters = scaling.volume(middle_cm, row.length_cm)
   Log {
     from_cm,
-    to_cm: from_cm + row.length_cm + grades[number].allowance_cm,
-    mill: grades[number].mill,
+    to_cm: from_cm + row.length_cm + grade.allowance_cm,
+    mill: grade.mill,
     grade: number,
     sold_length_cm: row.length_cm,
     middle_cm,

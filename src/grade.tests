@@ -33,9 +33,9 @@ const four_meters = Row {
 }
 
 test "a log is paid by its sold length and its middle, and the allowance is free" {
-  grades = [flat_grade(0, []), Grade { ..flat_grade(7, []), allowance_cm: 10 }]
+  grade = Grade { ..flat_grade(7, []), allowance_cm: 10 }
   profile = Profile.of(cone(2000, 400, 200))
-  expect appraise(grades, 1, four_meters, profile, 800) == Log {
+  expect appraise(grade, 1, four_meters, profile, 800) == Log {
     from_cm: 800,
     to_cm: 1210,
     mill: 7,
@@ -49,7 +49,7 @@ test "a log is paid by its sold length and its middle, and the allowance is free
 }
 
 fn price_at(mm: Int) -> Int? {
-  log = try appraise([flat_grade(0, [])], 0, four_meters, Profile.of(cone(400, mm, mm)), 0)
+  log = try appraise(flat_grade(0, []), 0, four_meters, Profile.of(cone(400, mm, mm)), 0)
   log.price_cents
 }
 

@@ -1,10 +1,12 @@
-// Finds the most valuable logs in a trunk, by dynamic programming from its tip down to its butt.
+// Goes down a trunk from its tip to its butt, and finds the logs that could begin at each position.
+// `best_logs` chooses the most valuable of them as it goes, by dynamic programming. `saleable_logs`
+// lists them all, for the search under quotas in quota_search.stet.
 
 part proofs/search
 
 import ./budget { Budget, TooLarge, steps_to_keep_number }
 import ./catalog { Catalog }
-import ./grade { Log, appraise }
+import ./grade { Grade, Log, Row, appraise }
 import ./profile { Profile }
 import ./rules {
   are_apart, are_unambiguous, is_ahead, is_possible, is_priced_by, is_sale, meets_limits,
@@ -15,9 +17,16 @@ import ./units { LengthCm, max_log_cents }
 // Logs begin at multiples of the grid, and have at least the width of a saw cut between them.
 pub data Spacing { grid_cm: LengthCm, kerf_cm: LengthCm } where grid_cm > 0
 
-const numbers_in_log = 9
-
 pub data Search { catalog: Catalog, buyers: [Int], profile: read Profile, spacing: Spacing }
+
+// What a walk down the trunk knows about each grade, at the position that it has come to.
+type Reaches {
+  // The grade's mill is one of the buyers.
+  is_wanted: List<Bool>,
+  // How far up from there the wood stays within the grade's limits. So a log's whole length is
+  // checked by one comparison.
+  to_cm: List<LengthCm>,
+}
 
 // The best that can be done with the wood from some position up to the tip.
 type Best { value_cents: Int, first: Log? }
@@ -60,80 +69,56 @@ pub spec fn Search.allows(self, log: Log) -> Bool {
   is_sale(log, @catalog.grades, @buyers, @profile.trunk) and log.from_cm % @spacing.grid_cm == 0
 }
 
-pub spec fn Search.are_saleable(self, logs_at: [List<Log>]) -> Bool {
-  logs_at.size == @profile.length_cm and every at_cm, logs in logs_at { @are_all_at(logs, at_cm) }
-}
+fn Search.reaches_at_tip(self) -> Reaches {
+  claim @are_reaches_from(result, @profile.length_cm)
 
-// These are just the logs that could begin at `at_cm`, in the order in which they win a tie.
-pub spec fn Search.are_all_at(self, logs: [Log], at_cm: Int) -> Bool {
-  every log: Log { logs.has(log) == (@allows(log) and log.from_cm == at_cm) }
-    and every i, log in logs {
-      every j in 0..i { is_ahead(logs[j], log, @catalog.grades, @profile.trunk) }
-    }
-}
-
-// Returns every log that could be sold. The item at x has those that begin x cm from the butt, in
-// the order in which they win a tie.
-pub fn Search.saleable_logs(self, edit budget: Budget) -> List<List<Log>> fails TooLarge {
-  proved require every grade in @catalog.grades { are_unambiguous(grade.rows) }
-  claim if succeeds { @are_saleable(result) }
-
-  is_wanted = @catalog.grades.map(grade => @buyers.has(grade.mill))
-  var logs_at = List.filled(@profile.length_cm, List<Log>())
-  var reach_cm = List.filled(@catalog.grades.size, @profile.length_cm)
-  for at_cm in reverse 0..@profile.length_cm {
-    invariant every x, logs in logs_at {
-      if x < at_cm { logs.is_empty() } else { @are_all_at(logs, x) }
-    }
-
-    @shorten(edit reach_cm, is_wanted, at_cm)
-    if at_cm % @spacing.grid_cm == 0 { logs_at[at_cm] = @logs_from(at_cm, reach_cm) }
-    budget.spend(logs_at[at_cm].size, numbers_in_log * steps_to_keep_number)
+  Reaches {
+    is_wanted: @catalog.grades.map(grade => @buyers.has(grade.mill)),
+    to_cm: List.filled(@catalog.grades.size, @profile.length_cm),
   }
-
-  logs_at
 }
 
-fn Search.logs_from(self, at_cm: LengthCm, reach_cm: [LengthCm]) -> List<Log> {
-  proved require at_cm < @profile.length_cm and at_cm % @spacing.grid_cm == 0
-  proved require @are_reaches_from(reach_cm, at_cm)
-  proved require every grade in @catalog.grades { are_unambiguous(grade.rows) }
-  claim @are_all_at(result, at_cm)
+// Stops each grade's reach at `at_cm` if that grade can't have the centimeter that begins there.
+fn Search.step_down(self, edit reaches: Reaches, at_cm: LengthCm) {
+  proved require at_cm < @profile.length_cm and @are_reaches_from(reaches, at_cm + 1)
+  claim @are_reaches_from(reaches, at_cm)
 
-  var logs = List<Log>()
   for number, grade in @catalog.grades {
-    invariant @are_all_before(logs, at_cm, number, 0)
-
-    for i, row in grade.rows {
-      invariant @are_all_before(logs, at_cm, number, i)
-
-      if at_cm + row.length_cm + grade.allowance_cm > reach_cm[number] { continue }
-      log = appraise(@catalog.grades, number, row, @profile, at_cm) else continue
-      prove @allows(log) and row_number(log, @catalog.grades, @profile.trunk) == i
-      logs.push(log)
-    }
+    is_allowed = reaches.is_wanted[number] and grade.limits.allow(@profile, at_cm)
+    if not is_allowed { reaches.to_cm[number] = at_cm }
   }
-
-  logs
 }
 
+// Returns the log that one of a grade's rows gives at `at_cm`, or none if no buyer would take it.
+fn Search.log_at(
+  self,
+  at_cm: LengthCm,
+  number: Size,
+  grade: Grade,
+  row: Row,
+  reaches: Reaches,
+) -> Log? {
+  proved require @catalog.grades.get(number) == grade and @are_reaches_from(reaches, at_cm)
+
+  if at_cm + row.length_cm + grade.allowance_cm > reaches.to_cm[number] { return none }
+  appraise(grade, number, row, @profile, at_cm)
+}
+
+// This and `saleable_logs` are two walks for the sake of speed. This one weighs each log as it's
+// found. Listing a position's logs first, even in a list that's used again, takes from a tenth to a
+// third longer on a fine grid.
 fn Search.best_by_position(self) -> List<Best> {
   claim @is_solved_from(result, 0)
 
-  is_wanted = @catalog.grades.map(grade => @buyers.has(grade.mill))
   var best = List.filled(@profile.length_cm + 1, Best { value_cents: 0, first: none })
-
-  // For each grade, this is how far up the wood stays within its limits. So a log's whole length
-  // is checked by one comparison.
-  var reach_cm = List.filled(@catalog.grades.size, @profile.length_cm)
-
+  var reaches = @reaches_at_tip()
   for at_cm in reverse 0..@profile.length_cm {
     // Every position above this one has its best value, so a log only has to look up what's left.
-    invariant @is_solved_from(best, at_cm) and @are_reaches_from(reach_cm, at_cm)
+    invariant @is_solved_from(best, at_cm) and @are_reaches_from(reaches, at_cm)
 
-    @shorten(edit reach_cm, is_wanted, at_cm)
+    @step_down(edit reaches, at_cm)
     is_on_grid = at_cm % @spacing.grid_cm == 0
-    here = if is_on_grid { @best_from(at_cm, best, reach_cm) } else { best[at_cm + 1] }
+    here = if is_on_grid { @best_from(at_cm, best, reaches) } else { best[at_cm + 1] }
     proof one_more_is_solved(self, best, at_cm, here)
     best[at_cm] = here
   }
@@ -141,21 +126,10 @@ fn Search.best_by_position(self) -> List<Best> {
   best
 }
 
-// Stops each grade's reach at `at_cm` if that grade can't have the centimeter that begins there.
-fn Search.shorten(self, edit reach_cm: [LengthCm], is_wanted: [Bool], at_cm: LengthCm) {
-  proved require at_cm < @profile.length_cm and @are_reaches_from(reach_cm, at_cm + 1)
-  proved require is_wanted == @catalog.grades.map(grade => @buyers.has(grade.mill))
-  claim @are_reaches_from(reach_cm, at_cm)
-
-  for number, grade in @catalog.grades {
-    if not (is_wanted[number] and grade.limits.allow(@profile, at_cm)) { reach_cm[number] = at_cm }
-  }
-}
-
 // Chooses between wasting the centimeter at `at_cm` and each log that could begin there.
-fn Search.best_from(self, at_cm: LengthCm, best: [Best], reach_cm: [LengthCm]) -> Best {
+fn Search.best_from(self, at_cm: LengthCm, best: [Best], reaches: Reaches) -> Best {
   proved require at_cm < @profile.length_cm and at_cm % @spacing.grid_cm == 0
-  proved require @is_solved_from(best, at_cm + 1) and @are_reaches_from(reach_cm, at_cm)
+  proved require @is_solved_from(best, at_cm + 1) and @are_reaches_from(reaches, at_cm)
   claim @is_attained(result, best, at_cm) and @is_unbeaten(result, best, at_cm)
 
   var here = best[at_cm + 1]
@@ -166,8 +140,7 @@ fn Search.best_from(self, at_cm: LengthCm, best: [Best], reach_cm: [LengthCm]) -
     for i, row in reverse grade.rows {
       invariant @is_attained(here, best, at_cm) and @is_unbeaten_after(here, best, at_cm, number, i)
 
-      if at_cm + row.length_cm + grade.allowance_cm > reach_cm[number] { continue }
-      log = appraise(@catalog.grades, number, row, @profile, at_cm) else continue
+      log = @log_at(at_cm, number, grade, row, reaches) else continue
       prove @allows(log) and row_number(log, @catalog.grades, @profile.trunk) <= i
       value_cents = log.value_cents + best[@rest_after(log)].value_cents
       if value_cents >= here.value_cents { here = Best { value_cents, first: log } }
@@ -196,6 +169,65 @@ fn Search.follow(self, best: [Best]) -> List<Log> {
 
     logs.push(log)
     at_cm = @rest_after(log)
+  }
+
+  logs
+}
+
+pub spec fn Search.are_saleable(self, logs_at: [List<Log>]) -> Bool {
+  logs_at.size == @profile.length_cm and every at_cm, logs in logs_at { @are_all_at(logs, at_cm) }
+}
+
+// These are just the logs that could begin at `at_cm`, in the order in which they win a tie.
+pub spec fn Search.are_all_at(self, logs: [Log], at_cm: Int) -> Bool {
+  every log: Log { logs.has(log) == (@allows(log) and log.from_cm == at_cm) }
+    and every i, log in logs {
+      every j in 0..i { is_ahead(logs[j], log, @catalog.grades, @profile.trunk) }
+    }
+}
+
+// A Log has this many fields, and the budget pays for keeping each. Like the budget's other prices,
+// this decides which searches are too large.
+const numbers_in_log = 9
+
+// Returns every log that could be sold. The item at x has those that begin x cm from the butt, in
+// the order in which they win a tie.
+pub fn Search.saleable_logs(self, edit budget: Budget) -> List<List<Log>> fails TooLarge {
+  proved require every grade in @catalog.grades { are_unambiguous(grade.rows) }
+  claim if succeeds { @are_saleable(result) }
+
+  var logs_at = List.filled(@profile.length_cm, List<Log>())
+  var reaches = @reaches_at_tip()
+  for at_cm in reverse 0..@profile.length_cm {
+    invariant every x, logs in logs_at {
+      if x < at_cm { logs.is_empty() } else { @are_all_at(logs, x) }
+    }
+
+    @step_down(edit reaches, at_cm)
+    if at_cm % @spacing.grid_cm == 0 { logs_at[at_cm] = @logs_from(at_cm, reaches) }
+    budget.spend(logs_at[at_cm].size, numbers_in_log * steps_to_keep_number)
+  }
+
+  logs_at
+}
+
+fn Search.logs_from(self, at_cm: LengthCm, reaches: Reaches) -> List<Log> {
+  proved require at_cm < @profile.length_cm and at_cm % @spacing.grid_cm == 0
+  proved require @are_reaches_from(reaches, at_cm)
+  proved require every grade in @catalog.grades { are_unambiguous(grade.rows) }
+  claim @are_all_at(result, at_cm)
+
+  var logs = List<Log>()
+  for number, grade in @catalog.grades {
+    invariant @are_all_before(logs, at_cm, number, 0)
+
+    for i, row in grade.rows {
+      invariant @are_all_before(logs, at_cm, number, i)
+
+      log = @log_at(at_cm, number, grade, row, reaches) else continue
+      prove @allows(log) and row_number(log, @catalog.grades, @profile.trunk) == i
+      logs.push(log)
+    }
   }
 
   logs

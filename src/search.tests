@@ -1,4 +1,3 @@
-import ./grade { Grade }
 import ./samples { catalog_of, cone, defect, flat_grade }
 import ./trunk { Trunk }
 

@@ -11,9 +11,10 @@ spec fn Search.is_reach(self, number: Int, at_cm: Int, reach_cm: Int) -> Bool {
   }
 }
 
-spec fn Search.are_reaches_from(self, reach_cm: [LengthCm], at_cm: Int) -> Bool {
-  reach_cm.size == @catalog.grades.size
-    and every n in 0..@catalog.grades.size { @is_reach(n, at_cm, reach_cm[n]) }
+spec fn Search.are_reaches_from(self, reaches: Reaches, at_cm: Int) -> Bool {
+  reaches.is_wanted == @catalog.grades.map(grade => @buyers.has(grade.mill))
+    and reaches.to_cm.size == @catalog.grades.size
+    and every n in 0..@catalog.grades.size { @is_reach(n, at_cm, reaches.to_cm[n]) }
 }
 
 // Like `are_all_at`, but it stops short of this row of this grade.
