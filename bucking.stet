@@ -140,15 +140,15 @@ export fn Market.best_plan(self, trunk: Trunk, saw: Saw, buyers: [Int]) -> Plan 
   claim terminates
 
   // Only bad input is refused.
-  spec is_in_range = trunk.is_well_measured()
+  spec is_valid_but_for_jumps = trunk.is_well_formed()
     and 1 <= saw.grid_cm <= max_length_cm
     and 0 <= saw.kerf_cm <= max_length_cm
     and 0 <= saw.overlength_cm <= 50
     and every mill in buyers { 0 <= mill < @mill_names.size }
-  claim succeeds == (is_in_range and trunk.never_jumps())
+  claim succeeds == (is_valid_but_for_jumps and trunk.never_jumps())
 
   // A jump between two diameters is only reported if nothing else is wrong.
-  claim if fails refusal { is_jump(refusal) == is_in_range }
+  claim if fails refusal { is_jump(refusal) == is_valid_but_for_jumps }
 
   // A refusal names something that really is wrong.
   claim if fails refusal {
@@ -201,7 +201,8 @@ export fn Market.best_plan(self, trunk: Trunk, saw: Saw, buyers: [Int]) -> Plan 
     }
   }
 
-  profile = @check_input(trunk, saw, buyers, [])
+  @check_input(trunk, saw, buyers, [])
+  profile = Profile.of(trunk)
   @plan_for(@search(profile, saw, buyers).best_logs(), profile, saw)
 }
 
@@ -302,7 +303,8 @@ export fn Market.best_plan_within(
     }
   }
 
-  profile = @check_input(trunk, saw, buyers, quotas)
+  @check_input(trunk, saw, buyers, quotas)
+  profile = Profile.of(trunk)
   search = @search(profile, saw, buyers)
   unlimited = search.best_logs()
   logs = best_logs_within(search, quotas, unlimited, max_search_steps) catch _ {
@@ -323,11 +325,10 @@ spec fn Market.liters_invoiced(self, logs: [Log], mill: Int) -> Int {
   logs.sum(log => if @mill_names.get(log.mill) == @mill_names.get(mill) { log.liters } else { 0 })
 }
 
-// Returns the trunk's profile, or fails at the first mistake in the input.
-fn Market.check_input(self, trunk: Trunk, saw: Saw, buyers: [Int], quotas: [Quota]) -> Profile
-    fails Refusal {
+// Fails at the first mistake in the input, in the order that NOTES.md gives.
+fn Market.check_input(self, trunk: Trunk, saw: Saw, buyers: [Int], quotas: [Quota]) fails Refusal {
   claim if succeeds {
-    result.trunk == trunk
+    trunk.is_well_formed()
       and trunk.never_jumps()
       and 1 <= saw.grid_cm <= max_length_cm
       and 0 <= saw.kerf_cm <= max_length_cm
@@ -341,12 +342,11 @@ fn Market.check_input(self, trunk: Trunk, saw: Saw, buyers: [Int], quotas: [Quot
     fail :unknown_buyer(index)
   }
 
-  profile = Profile.of(trunk) catch bad { fail :bad_trunk(bad) }
+  trunk.check_form() catch bad { fail :bad_trunk(bad) }
   check_quotas(quotas, @catalog()) catch bad { fail :bad_quota(bad) }
 
   // This comes last, so that it never hides another mistake, even one in a quota.
   trunk.check_for_jumps() catch bad { fail :bad_trunk(bad) }
-  profile
 }
 
 fn Market.search(self, profile: Profile, saw: Saw, buyers: [Int]) -> Search {
@@ -423,11 +423,6 @@ pub proof fn overlength_changes_no_sale_within(
 
   claim if market.best_plan_within(trunk, exact_saw, buyers, quotas) fails refusal {
     market.best_plan_within(trunk, saw, buyers, quotas) fails refusal
-  }
-
-  // Both saws pass the same checks, so the searches get the same input.
-  prove if market.check_input(trunk, exact_saw, buyers, quotas) returns profile {
-    market.check_input(trunk, saw, buyers, quotas) returns profile
   }
 }
 

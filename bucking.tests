@@ -1,4 +1,4 @@
-import ./src/samples { cone, defect, in_logs }
+import ./src/samples { cone, defect, in_logs, measured }
 
 const sawmill_list = """
   mill Sägewerk Huber
@@ -105,6 +105,11 @@ test "a bad saw, buyer or trunk is refused" {
   ]) fails :kerf_out_of_range
   expect market.best_plan(trunk, saw, [1, each(-1, 2)]) fails :unknown_buyer(1)
   expect market.best_plan(cone(0, 400, 300), saw, [0]) fails :bad_trunk(:length_out_of_range)
+}
+
+test "a badly measured trunk has no plan" {
+  trunk = measured(900, [(0, 400)])
+  expect two_mills().best_plan(trunk, saw, [0]) fails :bad_trunk(:tip_not_measured)
 }
 
 test "under quotas too, a bad saw, buyer or trunk is refused, and before a bad quota" {

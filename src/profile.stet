@@ -1,7 +1,7 @@
 // Works out what a trunk is like at each centimeter, so that the search needn't look through its
 // measurements again.
 
-import ./trunk { BadTrunk, Defect, DefectKind, Diameter, Trunk }
+import ./trunk { Defect, DefectKind, Diameter, Trunk }
 import ./units { DiameterMm, LengthCm, max_diameter_mm, max_length_cm }
 
 pub type Profile {
@@ -75,12 +75,10 @@ fn Flaws.include(edit self, kind: DefectKind, size: Int) {
   }
 }
 
-pub fn Profile.of(trunk: Trunk) -> Profile fails BadTrunk {
-  claim succeeds == trunk.is_well_measured()
-  claim if succeeds { result.trunk == trunk }
-  claim if fails bad { trunk.has_mistake(bad) }
+pub fn Profile.of(trunk: Trunk) -> Profile {
+  proved require trunk.is_well_formed()
+  claim result.trunk == trunk
 
-  trunk.check()
   Profile {
     trunk: proof_only(trunk),
     length_cm: trunk.length_cm,
@@ -90,7 +88,7 @@ pub fn Profile.of(trunk: Trunk) -> Profile fails BadTrunk {
 }
 
 fn thicknesses_along(trunk: Trunk) -> List<Thickness> {
-  proved require trunk.is_well_measured()
+  proved require trunk.is_well_formed()
   claim result.size == trunk.length_cm + 1 and are_thicknesses_of(result, trunk)
 
   butt_mm = trunk.diameters[0].mm
@@ -121,7 +119,7 @@ fn interpolate(below: Diameter, above: Diameter, at_cm: Int) -> Thickness {
 }
 
 fn flaws_along(trunk: Trunk) -> List<Flaws> {
-  proved require trunk.is_well_measured()
+  proved require trunk.is_well_formed()
   claim result.size == trunk.length_cm and are_flaws_of(result, trunk.defects)
 
   var along = List.filled(trunk.length_cm, Flaws { knot_mm: 0, rot_percent: 0, bend_mm_per_m: 0 })
@@ -147,7 +145,7 @@ fn growth_cm(defect: Defect) -> Int {
 }
 
 proof fn diameter_between(trunk: Trunk, i: Int, at_cm: Int) {
-  require trunk.is_well_measured(), 1 <= i < trunk.diameters.size
+  require trunk.is_well_formed(), 1 <= i < trunk.diameters.size
 
   spec below = trunk.diameters[i - 1]
   spec above = trunk.diameters[i]

@@ -40,7 +40,3 @@ test "a knot's stretch grows as little as it can, and only within the trunk" {
   expect Profile.of(cone(9, 300, 300, [knot])).flaws.map(here => here.knot_mm > 0)
     == List.filled_by(9, at_cm => from_cm <= at_cm < to_cm)
 }
-
-test "a badly measured trunk has no profile" {
-  expect Profile.of(measured(900, [(0, 400)])) fails :tip_not_measured
-}

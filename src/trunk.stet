@@ -81,7 +81,9 @@ BadTrunk is Shown {
   }
 }
 
-pub spec fn Trunk.is_well_measured(self) -> Bool {
+// Every measurement is there, in its place and in range. That's all that a Profile needs, but a
+// trunk is only planned if it also `never_jumps`.
+pub spec fn Trunk.is_well_formed(self) -> Bool {
   1 <= @length_cm <= max_length_cm
     and @diameters.size >= 2
     and @diameters[0].at_cm == 0
@@ -136,9 +138,10 @@ pub spec fn Trunk.diameter_at(self, at_cm: Int) -> (Int, Int) {
   (below.mm + rise.floor_div(run), below.mm + rise.ceil_div(run))
 }
 
-// Fails at the first measurement that's missing, misplaced or out of range.
-pub fn Trunk.check(self) fails BadTrunk {
-  claim succeeds == @is_well_measured()
+// Fails at the first measurement that's missing, misplaced or out of range. A trunk that passes may
+// still be refused by `check_for_jumps`, which is separate because the quotas are checked between.
+pub fn Trunk.check_form(self) fails BadTrunk {
+  claim succeeds == @is_well_formed()
   claim if fails bad { @has_mistake(bad) }
 
   if not 1 <= @length_cm <= max_length_cm { fail :length_out_of_range }
@@ -161,7 +164,7 @@ pub fn Trunk.check(self) fails BadTrunk {
 // Fails at the first diameter that's more than twice the one before it. No tree swells like that,
 // so one of the two was typed wrongly or missed.
 pub fn Trunk.check_for_jumps(self) fails BadTrunk {
-  proved require @is_well_measured()
+  proved require @is_well_formed()
   claim succeeds == @never_jumps()
   claim if fails bad { bad is :diameter_jumps(_) and @has_mistake(bad) }
 
