@@ -3,6 +3,8 @@
 // A panic would end the planning program.
 must not panic
 
+part src/proofs/bucking
+
 import ./src/catalog { Catalog }
 import ./src/grade { Grade, Log }
 import ./src/layout { Piece, pieces_around }
@@ -41,6 +43,14 @@ pub type Market { mill_names: List<Text>, grades: List<Grade> }
 pub data Saw { grid_cm: Int, kerf_cm: Int, overlength_cm: Int = 0 }
 
 const max_overlength_cm = 50
+
+// Every claim takes the overlength's range from here. It has README.md's number again, and not the
+// constant that the code uses, so that a slip in that constant is caught.
+spec fn Saw.has_valid_overlength(self) -> Bool { 0 <= @overlength_cm <= 50 }
+
+spec fn Saw.is_valid(self) -> Bool {
+  1 <= @grid_cm <= max_length_cm and 0 <= @kerf_cm <= max_length_cm and @has_valid_overlength()
+}
 
 pub data Plan {
   // The logs to sell, in order from the butt.
@@ -141,9 +151,7 @@ export fn Market.best_plan(self, trunk: Trunk, saw: Saw, buyers: [Int]) -> Plan 
 
   // Only bad input is refused.
   spec is_valid_but_for_jumps = trunk.is_well_formed()
-    and 1 <= saw.grid_cm <= max_length_cm
-    and 0 <= saw.kerf_cm <= max_length_cm
-    and 0 <= saw.overlength_cm <= 50
+    and saw.is_valid()
     and every mill in buyers { 0 <= mill < @mill_names.size }
   claim succeeds == (is_valid_but_for_jumps and trunk.never_jumps())
 
@@ -156,50 +164,14 @@ export fn Market.best_plan(self, trunk: Trunk, saw: Saw, buyers: [Int]) -> Plan 
       :bad_trunk(bad) => trunk.has_mistake(bad)
       :grid_out_of_range => not 1 <= saw.grid_cm <= max_length_cm
       :kerf_out_of_range => not 0 <= saw.kerf_cm <= max_length_cm
-      :overlength_out_of_range => not 0 <= saw.overlength_cm <= 50
+      :overlength_out_of_range => not saw.has_valid_overlength()
       :unknown_buyer(i) => i < buyers.size and not 0 <= buyers[i] < @mill_names.size
       :bad_quota(_) | :search_too_large => false
     }
   }
 
-  // Logs, saw cuts and waste add up exactly to the trunk's length.
-  claim if succeeds {
-    add_up(result.pieces, trunk.length_cm)
-      and show_logs(result.pieces, result.logs)
-      and are_sawn(result.pieces, saw.kerf_cm)
-      and are_needed(result.pieces, trunk.length_cm, saw.kerf_cm)
-  }
-
-  // Every log meets its buyer's limits along its whole length, and the total is what they pay.
-  claim if succeeds {
-    is_possible(trimmed(result.logs, @grades), @grades, buyers, trunk, saw.grid_cm, saw.kerf_cm)
-      and are_acceptable(result.logs, @grades, trunk, saw.overlength_cm)
-      and result.value_cents == worth(result.logs)
-  }
-
-  // A log runs on just where the overlength and its limits let it save a cut.
-  claim if succeeds {
-    save_cuts(result.logs, @grades, trunk, saw.kerf_cm, saw.overlength_cm)
-  }
-
-  // No other plan on the same grid is worth more.
-  claim if succeeds {
-    every rival: List<Log> {
-      if is_possible(rival, @grades, buyers, trunk, saw.grid_cm, saw.kerf_cm) {
-        worth(rival) <= result.value_cents
-      }
-    }
-  }
-
-  // Of plans that are worth the same, it's the one that NOTES.md says wins.
-  claim if succeeds {
-    every rival: List<Log> {
-      if is_possible(rival, @grades, buyers, trunk, saw.grid_cm, saw.kerf_cm)
-          and worth(rival) == result.value_cents {
-        wins_tie(trimmed(result.logs, @grades), rival, @grades, trunk)
-      }
-    }
-  }
+  // The pieces add up to the trunk, every log meets its limits, and no other plan is worth more.
+  claim if succeeds { @is_right_plan(result, trunk, saw, buyers, []) }
 
   @check_input(trunk, saw, buyers, [])
   profile = Profile.of(trunk)
@@ -239,7 +211,8 @@ export fn Market.best_plan_within(
     }
   }
 
-  // No plan goes over a quota, and the use that it reports is exact.
+  // No plan goes over a quota, and the use that it reports is exact. `is_right_plan` has the first
+  // half too, but by way of `keeps`, so this catches a slip in that.
   claim if succeeds {
     result.used.size == quotas.size and every i, quota in quotas {
       result.used[i] == use_of(result.plan.logs, quota, @catalog())
@@ -247,7 +220,9 @@ export fn Market.best_plan_within(
     }
   }
 
-  // The invoices to a mill never come to more liters than are left of its contract.
+  // The invoices to a mill never come to more liters than are left of its contract. The claim above
+  // implies this, but only if `use_of` is right about which logs a quota covers. This one doesn't
+  // use it, so that it catches a slip there.
   claim if succeeds {
     every quota in quotas {
       if quota.is_contract() {
@@ -256,45 +231,9 @@ export fn Market.best_plan_within(
     }
   }
 
-  // Logs, saw cuts and waste add up exactly to the trunk's length.
-  claim if succeeds {
-    add_up(result.plan.pieces, trunk.length_cm)
-      and show_logs(result.plan.pieces, result.plan.logs)
-      and are_sawn(result.plan.pieces, saw.kerf_cm)
-      and are_needed(result.plan.pieces, trunk.length_cm, saw.kerf_cm)
-  }
-
-  // Every log meets its buyer's limits along its whole length, and the total is what they pay.
-  claim if succeeds {
-    is_possible(
-      trimmed(result.plan.logs, @grades),
-      @grades,
-      buyers,
-      trunk,
-      saw.grid_cm,
-      saw.kerf_cm,
-    )
-      and are_acceptable(result.plan.logs, @grades, trunk, saw.overlength_cm)
-      and result.plan.value_cents == worth(result.plan.logs)
-  }
-
-  // A log runs on just where the overlength and its limits let it save a cut.
-  claim if succeeds {
-    save_cuts(result.plan.logs, @grades, trunk, saw.kerf_cm, saw.overlength_cm)
-  }
-
-  // No other plan on the same grid that keeps the quotas is worth more, or would win a tie.
-  claim if succeeds {
-    every rival: List<Log> {
-      if is_possible(rival, @grades, buyers, trunk, saw.grid_cm, saw.kerf_cm)
-          and keeps(rival, quotas, @catalog()) {
-        worth(rival) <= result.plan.value_cents
-          and if worth(rival) == result.plan.value_cents {
-            wins_tie(trimmed(result.plan.logs, @grades), rival, @grades, trunk)
-          }
-      }
-    }
-  }
+  // The pieces add up to the trunk, every log meets its limits, and no other plan that keeps the
+  // quotas is worth more.
+  claim if succeeds { @is_right_plan(result.plan, trunk, saw, buyers, quotas) }
 
   // The value without quotas is `best_plan`'s, and quotas never seem to earn the forester money.
   claim if @best_plan(trunk, saw, buyers) returns unlimited {
@@ -318,21 +257,75 @@ export fn Market.best_plan_within(
   }
 }
 
-fn Market.catalog(self) -> Catalog { Catalog { mill_names: @mill_names, grades: @grades } }
+// Says what's wrong with a price list, and at which line.
+export fn explain_price_list(bad: BadPriceList) -> Text { "{bad}" }
+
+// Says why there's no plan. It counts diameters, defects, buyers and quotas from 1.
+export fn explain_refusal(refusal: Refusal) -> Text {
+  match refusal {
+    :bad_trunk(bad) => "{bad}"
+    :grid_out_of_range => "the grid must be from 1 to {max_length_cm} cm"
+    :kerf_out_of_range => "the saw's kerf must be from 0 to {max_length_cm} cm"
+    :overlength_out_of_range => "the saw's overlength must be from 0 to {max_overlength_cm} cm"
+    :unknown_buyer(i) => "buyer {i + 1} isn't the number of a mill"
+    :bad_quota(bad) => "{bad}"
+    :search_too_large => "these quotas make the search too large: use fewer, or a coarser grid"
+  }
+}
+
+// Says what both calls promise of a plan, in the terms of src/rules.stet.
+spec fn Market.is_right_plan(
+  self,
+  plan: Plan,
+  trunk: Trunk,
+  saw: Saw,
+  buyers: [Int],
+  quotas: [Quota],
+) -> Bool {
+  sold = trimmed(plan.logs, @grades)
+
+  // Logs, saw cuts and waste add up exactly to the trunk's length.
+  is_laid_out = add_up(plan.pieces, trunk.length_cm)
+    and show_logs(plan.pieces, plan.logs)
+    and are_sawn(plan.pieces, saw.kerf_cm)
+    and are_needed(plan.pieces, trunk.length_cm, saw.kerf_cm)
+
+  // Every log meets its buyer's limits along its whole length, no buyer gets more than a quota
+  // allows, and the total is what they pay.
+  is_sold = is_possible(sold, @grades, buyers, trunk, saw.grid_cm, saw.kerf_cm)
+    and are_acceptable(plan.logs, @grades, trunk, saw.overlength_cm)
+    and keeps(plan.logs, quotas, @catalog())
+    and plan.value_cents == worth(plan.logs)
+
+  // A log runs on just where the overlength and its limits let it save a cut.
+  saves_cuts = save_cuts(plan.logs, @grades, trunk, saw.kerf_cm, saw.overlength_cm)
+
+  // No other plan on the same grid that keeps the quotas is worth more, or would win a tie.
+  is_best = every rival: List<Log> {
+    if is_possible(rival, @grades, buyers, trunk, saw.grid_cm, saw.kerf_cm)
+        and keeps(rival, quotas, @catalog()) {
+      worth(rival) <= plan.value_cents
+        and if worth(rival) == plan.value_cents { wins_tie(sold, rival, @grades, trunk) }
+    }
+  }
+
+  is_laid_out and is_sold and saves_cuts and is_best
+}
 
 // The liters of all the logs whose invoices have this mill's name on them.
 spec fn Market.liters_invoiced(self, logs: [Log], mill: Int) -> Int {
   logs.sum(log => if @mill_names.get(log.mill) == @mill_names.get(mill) { log.liters } else { 0 })
 }
 
+fn Market.catalog(self) -> Catalog { Catalog { mill_names: @mill_names, grades: @grades } }
+
 // Fails at the first mistake in the input, in the order that NOTES.md gives.
 fn Market.check_input(self, trunk: Trunk, saw: Saw, buyers: [Int], quotas: [Quota]) fails Refusal {
   claim if succeeds {
-    trunk.is_well_formed()
+    saw.is_valid()
+      and trunk.is_well_formed()
+      and every quota in quotas { quota.is_valid(@catalog()) }
       and trunk.never_jumps()
-      and 1 <= saw.grid_cm <= max_length_cm
-      and 0 <= saw.kerf_cm <= max_length_cm
-      and 0 <= saw.overlength_cm <= max_overlength_cm
   }
 
   if not 1 <= saw.grid_cm <= max_length_cm { fail :grid_out_of_range }
@@ -350,7 +343,7 @@ fn Market.check_input(self, trunk: Trunk, saw: Saw, buyers: [Int], quotas: [Quot
 }
 
 fn Market.search(self, profile: Profile, saw: Saw, buyers: [Int]) -> Search {
-  proved require 1 <= saw.grid_cm <= max_length_cm and 0 <= saw.kerf_cm <= max_length_cm
+  proved require saw.is_valid()
 
   spacing = Spacing { grid_cm: saw.grid_cm, kerf_cm: saw.kerf_cm }
   Search { catalog: @catalog(), buyers, profile, spacing }
@@ -358,7 +351,7 @@ fn Market.search(self, profile: Profile, saw: Saw, buyers: [Int]) -> Search {
 
 // Gives the chosen logs their real ends, and lays out the cuts and the waste around them.
 fn Market.plan_for(self, chosen: [Log], profile: Profile, saw: Saw) -> Plan {
-  proved require 0 <= saw.kerf_cm <= max_length_cm and 0 <= saw.overlength_cm <= max_overlength_cm
+  proved require saw.is_valid()
   proved require are_apart(chosen, saw.kerf_cm)
     and are_acceptable(chosen, @grades, profile.trunk, 0)
   proved require worth(chosen) <= max_plan_cents
@@ -384,60 +377,4 @@ fn total_cents(logs: [Log]) -> Int {
   claim result == worth(logs)
 
   logs.sum(log => log.value_cents)
-}
-
-// An overlength never changes which logs are sold, where they begin, or what they fetch.
-pub proof fn overlength_changes_no_sale(market: Market, trunk: Trunk, saw: Saw, buyers: [Int]) {
-  require 0 <= saw.overlength_cm <= 50
-
-  spec exact_saw = Saw { ..saw, overlength_cm: 0 }
-  claim if market.best_plan(trunk, exact_saw, buyers) returns exact {
-    market.best_plan(trunk, saw, buyers) returns plan
-      and trimmed(plan.logs, market.grades) == exact.logs
-      and plan.value_cents == exact.value_cents
-  }
-
-  claim if market.best_plan(trunk, exact_saw, buyers) fails refusal {
-    market.best_plan(trunk, saw, buyers) fails refusal
-  }
-}
-
-// Nor does it under quotas, where it also uses no more of them, and never makes a search too large.
-pub proof fn overlength_changes_no_sale_within(
-  market: Market,
-  trunk: Trunk,
-  saw: Saw,
-  buyers: [Int],
-  quotas: [Quota],
-) {
-  require 0 <= saw.overlength_cm <= 50
-
-  spec exact_saw = Saw { ..saw, overlength_cm: 0 }
-  claim if market.best_plan_within(trunk, exact_saw, buyers, quotas) returns exact {
-    market.best_plan_within(trunk, saw, buyers, quotas) returns answer
-      and trimmed(answer.plan.logs, market.grades) == exact.plan.logs
-      and answer.plan.value_cents == exact.plan.value_cents
-      and answer.used == exact.used
-      and answer.value_without_quotas_cents == exact.value_without_quotas_cents
-  }
-
-  claim if market.best_plan_within(trunk, exact_saw, buyers, quotas) fails refusal {
-    market.best_plan_within(trunk, saw, buyers, quotas) fails refusal
-  }
-}
-
-// Says what's wrong with a price list, and at which line.
-export fn explain_price_list(bad: BadPriceList) -> Text { "{bad}" }
-
-// Says why there's no plan. It counts diameters, defects, buyers and quotas from 1.
-export fn explain_refusal(refusal: Refusal) -> Text {
-  match refusal {
-    :bad_trunk(bad) => "{bad}"
-    :grid_out_of_range => "the grid must be from 1 to {max_length_cm} cm"
-    :kerf_out_of_range => "the saw's kerf must be from 0 to {max_length_cm} cm"
-    :overlength_out_of_range => "the saw's overlength must be from 0 to {max_overlength_cm} cm"
-    :unknown_buyer(i) => "buyer {i + 1} isn't the number of a mill"
-    :bad_quota(bad) => "{bad}"
-    :search_too_large => "these quotas make the search too large: use fewer, or a coarser grid"
-  }
 }
