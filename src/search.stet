@@ -199,6 +199,7 @@ pub fn Search.saleable_logs(self, edit budget: Budget) -> List<List<Log>> fails 
   var logs_at = List.filled(@profile.length_cm, List<Log>())
   var reaches = @reaches_at_tip()
   for at_cm in reverse 0..@profile.length_cm {
+    // Every position above this one has its logs, and those below have none yet.
     invariant every x, logs in logs_at {
       if x < at_cm { logs.is_empty() } else { @are_all_at(logs, x) }
     }
