@@ -164,7 +164,7 @@ test "a grade may take just one diameter" {
   expect limits.thinnest_mm == 140 and limits.thickest_mm == 140
 }
 
-test "a number may be as large as NOTES.md says, and no larger" {
+test "a number may be as large as README.md says, and no larger" {
   (line, keyword, largest, rest) = each(
     (4, Keyword.thickest, 2_000, "cm"),
     (5, Keyword.knots, 20_000, "mm"),

@@ -77,7 +77,7 @@ fn Case.log_at(self, from_cm: Int, mill: Int, index: Int, row: Int) -> Log? {
   }
 }
 
-// Returns every log that could be sold, in the order in which NOTES.md says that they win a tie.
+// Returns every log that could be sold, in the order in which README.md says that they win a tie.
 fn Case.saleable_logs(self) -> List<Log> {
   var logs = List<Log>()
   for from_cm in 0..@trunk.length_cm {

@@ -22,11 +22,17 @@ run_example() {
   for line; do grep -qF "// $line" "$program.c" || fail "README.md doesn't say '$line'"; done
 }
 
-# The example of quotas goes inside the first one.
+# The first one is built by README.md's own commands, though it's saved in dist.
 example_with 'bucking_Market_best_plan(&market, &trunk, &saw, buyers);' > dist/first.c
+sed -n '/^```sh/,/^```$/p' README.md | sed '/^```/d; s| plan.c | dist/first.c |' > dist/first.sh
+sh -e dist/first.sh > dist/first.txt
+[ "$(tail -n 1 dist/first.txt)" = '2 logs, 7520 cents' ] || fail "README.md's commands don't run it"
+
+# The example of quotas goes inside the first one.
 example_with '.sold_length_cm = ' > dist/quotas.part
 sed '/2 logs, 7520 cents/r dist/quotas.part' dist/first.c > dist/example_quotas.c
-run_example example_quotas '2 logs, 7520 cents' '385 liters, 3850 of 7520 cents'
+run_example example_quotas 'from 100 to 510 cm' 'from 520 to 930 cm' '2 logs, 7520 cents' \
+  '385 liters, 3850 of 7520 cents'
 
 # With none of Huber's Fichte C allowed, Moser gets all of a knotty trunk.
 example_with '.grade = ' > dist/example_grade.c
